@@ -1,0 +1,32 @@
+// The forecast of electrical load and heat demand, which is a CSV file with a row for each hour.
+import csv
+import ./units { ClockHour, Power }
+
+pub data Demand { time: ClockHour, load_kw: Power, heat_kw: Power }
+Demand is csv.Csv
+
+pub type Forecast = List<Demand> where it.size > 0
+
+pub type BadForecast = empty | out_of_step(time: ClockHour, previous: ClockHour)
+
+pub BadForecast is Shown {
+  fn text(self) -> Text {
+    match self {
+      :empty => "the forecast has no hours"
+      :out_of_step(time, previous) => "{time} isn't the hour after {previous}"
+    }
+  }
+}
+
+pub fn parse(text: Str) -> Forecast {
+  hours = csv.decode<Demand>(text, ',', csv.RecordOptions { trim_cells: true })
+  if hours.is_empty() { fail BadForecast.empty }
+
+  for row in 1..hours.size {
+    time = hours[row].time
+    previous = hours[row - 1].time
+    if time.hours_after(previous) != 1 { fail BadForecast.out_of_step(time, previous) }
+  }
+
+  hours
+}

@@ -1,0 +1,44 @@
+// The station's generators, boiler and reserve, which a JSON file describes.
+import json { Json }
+import ./units { ClockHour, Fuel, Power }
+
+pub const machine_count = 3
+
+pub type Name = Text where not it.is_blank(), "can't be blank"
+pub type Rating = Power where it > 0
+pub type MinHours = Int where it >= 1
+pub type HoursRun = Int where it >= 0
+pub type LitresPerKwh = Decimal(3)
+pub type BoilerRate = LitresPerKwh where 0 <= it <= 100
+
+// The machine is free again at `until`.
+pub data Maintenance { from: ClockHour, until: ClockHour }
+  where until.hours_after(from) > 0, "`until` must be after `from`"
+
+pub data Generator {
+  name: Name,
+  rating_kw: Rating,
+  // These two are from the data sheet, at 0, 25, 50, 75 and 100% of the rating.
+  litres_per_hour: [Fuel; 5],
+  heat_kw: [Power; 5],
+  start_litres: Fuel,
+  min_run_hours: MinHours,
+  // How long it has been running when the forecast begins, or none if it's stopped.
+  running_for_hours: HoursRun?,
+  maintenance: List<Maintenance> = [],
+}
+
+pub data Station {
+  reserve_kw: Power,
+  boiler_litres_per_kwh: BoilerRate,
+  generators: [Generator; machine_count],
+} where has_distinct_names(generators), "each generator needs a name of its own"
+
+Station is Json
+
+fn has_distinct_names(generators: [Generator]) -> Bool {
+  Set.of(generators.map(generator => generator.name)).size == generators.size
+}
+
+// Unknown fields are refused, or a misspelled "maintenance" would let a machine run through it.
+pub fn parse(text: Str) -> Station { json.decode_strict<Station>(text) }

@@ -1,0 +1,26 @@
+const example: [u8] = embed "../example/station.json"
+
+// Parses the example with one piece of its text replaced, and returns why it was refused.
+fn refusal(before: Str, after: Str) -> Text {
+  _ = parse(example.utf8_lossy().replace(before, after)) catch e { return "{e}" }
+  "accepted"
+}
+
+test "the example station is read" {
+  generators = parse(example.utf8_lossy()).generators
+  expect generators.map(generator => generator.running_for_hours) == [none, 2, none]
+  expect "{generators[1].maintenance[0].until}" == "2027-06-22 15:00"
+}
+
+test "a mistake is refused, with its place" {
+  (before, after, message) = each(
+    ("maintenance", "maintainance", "Did you mean maintenance?"),
+    ("15:00", "09:00", "maintenance[0]\": `until` must be after `from`"),
+    ("15:00", "15:30", "maintenance[0].until\": must be a whole hour"),
+    ("Gentoo", "Adelie", "each generator needs a name of its own"),
+    (`"rating_kw": 60`, `"rating_kw": 0`, `[0].rating_kw": must be more than 0`),
+    (`"min_run_hours": 3`, `"min_run_hours": 0`, `[0].min_run_hours": must be at least 1`),
+    ("2.4, ", "", `[0].litres_per_hour": has the wrong number of items`),
+  )
+  expect refusal(before, after).contains(message)
+}
