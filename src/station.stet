@@ -1,8 +1,7 @@
 // The station's generators, boiler and reserve, which a JSON file describes.
 import json { Json }
+import ./lineup { machine_count }
 import ./units { ClockHour, Fuel, Power }
-
-pub const machine_count = 3
 
 pub type Name = Text where not it.is_blank(), "can't be blank"
 pub type Rating = Power where it > 0

@@ -1,0 +1,27 @@
+// Stations and forecasts that several modules' tests share.
+import arrays
+import ./station { Generator, Rating, Station }
+import ./units { Kw, Litres }
+
+// It burns 2 litres an hour and 0.2 for each kWh, and gives as much heat as power.
+fn plain_generator(name: Str, rating_kw: Rating) -> Generator {
+  Generator {
+    name,
+    rating_kw,
+    litres_per_hour: arrays.filled_by(point => Litres.units(200 + rating_kw.units * point / 2)),
+    heat_kw: arrays.filled_by(point => Kw.units(rating_kw.units * point / 4)),
+    start_litres: 5,
+    min_run_hours: 1,
+    running_for_hours: none,
+  }
+}
+
+// Its numbers are round, so that a test's answer can be worked out by hand. As lineups, A is 1,
+// B is 2 and C is 4.
+pub fn plain_station() -> Station {
+  Station {
+    reserve_kw: 10,
+    boiler_litres_per_kwh: 0.1,
+    generators: [plain_generator("A", 60), plain_generator("B", 100), plain_generator("C", 200)],
+  }
+}

@@ -1,0 +1,28 @@
+// The old C module in legacy/, which old_module.c connects to this port.
+import arrays
+import ./lineup { Lineup, machine_count }
+import ./station { Rating, Station }
+import ./units { Fuel, Kw, Litres, Power }
+
+pub data DataSheet { rating: Rating, fuel: [Fuel; 5], heat: [Power; 5] }
+pub data Plant { machines: [DataSheet; machine_count], reserve: Power }
+
+pub data Output { fuel: Litres, heat: Kw } where fuel >= 0 and heat >= 0
+
+pub port OldModule {
+  // Returns what the running machines burn in an hour at this load, and the heat that they give.
+  run_hour(plant: Plant, running: Lineup, load: Power) readonly -> Output
+
+  // Returns the machines that the thresholds choose, given those that ran in the hour before.
+  next_lineup(plant: Plant, running: Lineup, locked_out: Lineup, load: Power) readonly -> Lineup
+}
+
+pub fn Plant.of(station: Station) -> Plant {
+  machines = arrays.map(station.generators, generator => DataSheet {
+    rating: generator.rating_kw,
+    fuel: generator.litres_per_hour,
+    heat: generator.heat_kw,
+  })
+
+  Plant { machines, reserve: station.reserve_kw }
+}
