@@ -1,7 +1,9 @@
 // Stations and forecasts that several modules' tests share.
 import arrays
-import ./station { Generator, Rating, Station }
-import ./units { Kw, Litres }
+import time
+import ./forecast { Demand, Forecast }
+import ./station { Generator, Maintenance, Rating, Station }
+import ./units { ClockHour, Kw, Litres, Power }
 
 // It burns 2 litres an hour and 0.2 for each kWh, and gives as much heat as power.
 fn plain_generator(name: Str, rating_kw: Rating) -> Generator {
@@ -24,4 +26,19 @@ pub fn plain_station() -> Station {
     boiler_litres_per_kwh: 0.1,
     generators: [plain_generator("A", 60), plain_generator("B", 100), plain_generator("C", 200)],
   }
+}
+
+// Hour 0 is 2027-06-21 00:00.
+pub fn clock(hour: Int) -> ClockHour {
+  midwinter = time.Date { year: 2027, month: 6, day: 21 }
+  date = midwinter.plus_days(hour.floor_div(24)) else panic("a test's hours are near midwinter")
+  ClockHour { date, hour: hour.floor_mod(24) }
+}
+
+pub fn maintenance(from: Int, until: Int) -> Maintenance {
+  Maintenance { from: clock(from), until: clock(until) }
+}
+
+pub fn forecast_of(loads: [Power], heat_kw: Power = 0) -> Forecast {
+  List.filled_by(loads.size, hour => Demand { time: clock(hour), load_kw: loads[hour], heat_kw })
 }

@@ -1,0 +1,61 @@
+import ./helpers { forecast_of, maintenance, plain_station }
+import ./station { HoursRun }
+
+// A has a minimum time of 3 hours, and maintenance in hours 4 and 5. Any one machine is enough.
+fn six_hours(running_for: HoursRun? = none) -> Rules {
+  var station = plain_station()
+  station.generators[0].min_run_hours = 3
+  station.generators[0].running_for_hours = running_for
+  station.generators[0].maintenance = [maintenance(4, 6)]
+  Rules.of(station, forecast_of([50; 6]))
+}
+
+expect six_hours().first_breach([2, 1, 1, 1, 2, 2]) is none
+
+expect six_hours().first_breach([1, 1, 1, 1, 1, 2])
+  == Breach { hour: 4, fault: :runs_in_maintenance(0) }
+
+expect six_hours().first_breach([1, 1, 2, 2, 2, 2]) == Breach { hour: 2, fault: :stops_too_soon(0) }
+
+expect six_hours().first_breach([2, 2, 1, 1, 2, 2])
+  == Breach { hour: 2, fault: :starts_too_near_maintenance(0) }
+
+expect six_hours().first_breach([2, 0, 2, 2, 2, 2])
+  == Breach { hour: 1, fault: :avoidable_shortfall }
+
+test "a machine that was already running has to finish its minimum time" {
+  expect six_hours(1).first_breach([1, 1, 2, 2, 2, 2]) is none
+  expect six_hours(1).first_breach([1, 2, 2, 2, 2, 2])
+    == Breach { hour: 1, fault: :stops_too_soon(0) }
+}
+
+test "a run may go past the forecast, but not into maintenance that's due there" {
+  var station = plain_station()
+  station.generators[0].min_run_hours = 3
+  expect Rules.of(station, forecast_of([50, 50])).first_breach([2, 1]) is none
+
+  station.generators[0].maintenance = [maintenance(3, 4)]
+  expect Rules.of(station, forecast_of([50, 50])).first_breach([2, 1])
+    == Breach { hour: 1, fault: :starts_too_near_maintenance(0) }
+}
+
+test "an hour may be short only by what the machines can't give" {
+  rules = Rules.of(plain_station(), forecast_of([400]))
+  expect rules.first_breach([7]) is none and rules.shortfall(0, 7) == 50
+  expect rules.first_breach([6]) == Breach { hour: 0, fault: :avoidable_shortfall }
+}
+
+test "a gap between two jobs is no use if it's shorter than the minimum time" {
+  var station = plain_station()
+  station.generators[2].min_run_hours = 2
+  station.generators[2].maintenance = [maintenance(4, 5), maintenance(2, 3)]
+  expect Rules.of(station, forecast_of([50; 6])).flat_out() == [7, 7, 3, 3, 3, 7]
+}
+
+test "maintenance inside the minimum time of a running machine is refused" {
+  var station = plain_station()
+  station.generators[1].min_run_hours = 4
+  station.generators[1].running_for_hours = 1
+  station.generators[1].maintenance = [maintenance(2, 9)]
+  expect Rules.of(station, forecast_of([50])) fails Conflict { name: "B" }
+}
