@@ -1,0 +1,67 @@
+// What a schedule burns. The old and the new schedule are both counted here, so that their totals
+// can be compared.
+import arrays
+import ./forecast { Demand, Forecast }
+import ./lineup { Lineup, Machine, has, lineup_count, machine_count }
+import ./old_module { OldModule, Plant }
+import ./station { BoilerRate, Station }
+import ./units { Fuel, Kw, Litres }
+
+// What one lineup burns in one hour, apart from starts.
+pub data Burn { running: Litres, boiler: Litres }
+
+pub data FuelTable { hours: List<[Burn; lineup_count]>, start_litres: [Fuel; machine_count] }
+
+// The boiler makes up the heat that the generators don't give. Spare heat isn't stored.
+fn boiler_fuel(demand: Kw, waste_heat: Kw, rate: BoilerRate) -> Litres {
+  missing = max(demand - waste_heat, 0)
+
+  // Tenths of a kWh times thousandths of a litre, rounded to hundredths of a litre.
+  Litres.units((missing.units * rate.units + 50) / 100)
+}
+
+fn burn(plant: Plant, rate: BoilerRate, demand: Demand, lineup: Lineup) -> Burn {
+  output = OldModule.run_hour(plant, lineup, demand.load_kw)
+  Burn { running: output.fuel, boiler: boiler_fuel(demand.heat_kw, output.heat, rate) }
+}
+
+// Asks the old module about every lineup in every hour.
+pub fn FuelTable.of(station: Station, forecast: Forecast) -> FuelTable {
+  plant = Plant.of(station)
+  rate = station.boiler_litres_per_kwh
+  FuelTable {
+    hours: forecast.map(demand => arrays.filled_by(lineup => burn(plant, rate, demand, lineup))),
+    start_litres: arrays.map(station.generators, generator => generator.start_litres),
+  }
+}
+
+fn FuelTable.start_of(self, machine: Machine, before: Lineup, lineup: Lineup) -> Litres {
+  if has(lineup, machine) and not has(before, machine) { @start_litres[machine] } else { 0 }
+}
+
+pub fn FuelTable.starting(self, before: Lineup, lineup: Lineup) -> Litres {
+  @start_of(0, before, lineup) + @start_of(1, before, lineup) + @start_of(2, before, lineup)
+}
+
+pub data Usage { running: Litres = 0, starting: Litres = 0, boiler: Litres = 0 }
+
+pub fn Usage.total(self) -> Litres { @running + @starting + @boiler }
+
+pub fn FuelTable.in_hour(self, hour: Int, before: Lineup, lineup: Lineup) -> Usage {
+  Burn { running, boiler } = @hours[hour][lineup]
+  Usage { running, starting: @starting(before, lineup), boiler }
+}
+
+// `initial` is the machines that are running when the schedule begins.
+pub fn FuelTable.usage(self, initial: Lineup, schedule: [Lineup]) -> Usage {
+  var sum = Usage {}, before = initial
+  for hour, lineup in schedule {
+    usage = @in_hour(hour, before, lineup)
+    sum.running += usage.running
+    sum.starting += usage.starting
+    sum.boiler += usage.boiler
+    before = lineup
+  }
+
+  sum
+}
