@@ -1,0 +1,155 @@
+// Finds the valid schedule that burns least, by dynamic programming.
+//
+// All that matters about the past is which machines are running, and how long each still has to.
+// So the search works back from the last hour, and finds the best lineup for every such state in
+// every hour. Then it follows those choices forward from the state that the station is in.
+import arrays
+import ./fuel { FuelTable }
+import ./lineup { Lineup, Machine, has, lineup_count, lineup_where, machine_count }
+import ./rules { Rules }
+import ./units { Litres }
+
+// For each machine, 0 if it's stopped. Otherwise it ran in the hour before, and the number is how
+// many hours it's committed to, counting that one. So at 1 it's free to stop.
+type State = [Int; machine_count]
+
+// What the rules allow in one hour, whatever came before.
+data Stage {
+  // The running and boiler fuel of each lineup, or none if it's ruled out.
+  fuel: [Litres?; lineup_count],
+  may_start: Lineup,
+}
+
+data Search {
+  stages: List<Stage>,
+  // The fuel to go from one lineup to another.
+  starting: [[Litres; lineup_count]; lineup_count],
+  // The minimum times. One that's longer than the forecast binds no more than its length does.
+  spans: [Int; machine_count],
+}
+
+// The best lineup for an hour, and the fuel from then to the end of the forecast.
+data Choice { lineup: Lineup, fuel: Litres }
+
+fn fits_hour(rules: Rules, hour: Int, lineup: Lineup, machine: Machine) -> Bool {
+  limits = rules.machines[machine]
+  if has(lineup, machine) {
+    not limits.is_in_maintenance(hour)
+  } else {
+    hour >= limits.hours_owed()
+  }
+}
+
+fn Stage.of(rules: Rules, table: FuelTable, hour: Int, flat_out: Lineup) -> Stage {
+  Stage {
+    fuel: arrays.filled_by(lineup => {
+      burn = table.hours[hour][lineup]
+      is_allowed = rules.shortfall(hour, lineup) <= rules.shortfall(hour, flat_out)
+        and every machine in 0..machine_count { fits_hour(rules, hour, lineup, machine) }
+      if is_allowed { burn.running + burn.boiler } else { none }
+    }),
+    may_start: lineup_where(machine => rules.machines[machine].may_start(hour)),
+  }
+}
+
+fn Search.of(rules: Rules, table: FuelTable) -> Search {
+  flat_out = rules.flat_out()
+  Search {
+    stages: List.filled_by(flat_out.size, hour => Stage.of(rules, table, hour, flat_out[hour])),
+    starting: arrays.filled_by(before => arrays.filled_by(after => table.starting(before, after))),
+    spans: arrays.map(rules.machines, limits => min(limits.min_hours, max(rules.hour_count(), 1))),
+  }
+}
+
+fn Search.state_count(self) -> Int { (@spans[0] + 1) * (@spans[1] + 1) * (@spans[2] + 1) }
+
+fn Search.index_of(self, state: State) -> Int {
+  (state[0] * (@spans[1] + 1) + state[1]) * (@spans[2] + 1) + state[2]
+}
+
+fn Search.state_at(self, index: Int) -> State {
+  row = index / (@spans[2] + 1)
+  [row / (@spans[1] + 1), row % (@spans[1] + 1), index % (@spans[2] + 1)]
+}
+
+// A run that began before the forecast is held to its minimum by the stages, and not by the state.
+fn initial_state(running: Lineup) -> State {
+  arrays.filled_by(machine => if has(running, machine) { 1 } else { 0 })
+}
+
+fn Search.state_after(self, state: State, lineup: Lineup) -> State {
+  arrays.filled_by(machine => {
+    if not has(lineup, machine) {
+      0
+    } else if state[machine] == 0 {
+      @spans[machine]
+    } else {
+      max(state[machine] - 1, 1)
+    }
+  })
+}
+
+fn Stage.allows_change(self, state: State, lineup: Lineup) -> Bool {
+  every machine in 0..machine_count {
+    if has(lineup, machine) {
+      state[machine] > 0 or has(@may_start, machine)
+    } else {
+      state[machine] <= 1
+    }
+  }
+}
+
+// `later` has the least fuel from the next hour on, for each state. Like it, the result is none for
+// a dead end, such as having stopped a machine that's needed when it can no longer be started.
+fn Search.best_choice(self, hour: Int, state: State, later: [Litres?]) -> Choice? {
+  stage = @stages[hour]
+  before = lineup_where(machine => state[machine] > 0)
+  var best: Choice? = none
+  for lineup in 0..lineup_count {
+    this_hour = stage.fuel[lineup] else continue
+    if not stage.allows_change(state, lineup) { continue }
+    rest = later[@index_of(@state_after(state, lineup))] else continue
+    fuel = @starting[before][lineup] + this_hour + rest
+    if best is some(so_far) and so_far.fuel <= fuel { continue }
+    best = Choice { lineup, fuel }
+  }
+
+  best
+}
+
+// Marks a dead end among the choices, which take a byte each because there can be millions.
+const dead_end: u8 = lineup_count
+
+// Returns the best lineup for each hour and state.
+fn Search.choices(self) -> List<List<u8>> {
+  var choices = List.filled(@stages.size, List<u8>())
+  var later = List.filled<Litres?>(@state_count(), Litres.units(0))
+  for hour in reverse 0..@stages.size {
+    var lineups = List.filled(later.size, dead_end), fuel = List.filled<Litres?>(later.size, none)
+    for index in 0..later.size {
+      best = @best_choice(hour, @state_at(index), later) else continue
+      lineups[index] = u8(best.lineup)
+      fuel[index] = best.fuel
+    }
+
+    choices[hour] = lineups
+    later = fuel
+  }
+
+  choices
+}
+
+pub fn cheapest(rules: Rules, table: FuelTable) -> List<Lineup> {
+  require table.hours.size == rules.hour_count()
+
+  search = Search.of(rules, table)
+  var schedule = List<Lineup>(), state = initial_state(rules.initial_lineup())
+  for lineups in search.choices() {
+    lineup = Lineup.of(lineups[search.index_of(state)])
+      else panic("running flat out is always valid, so some schedule is")
+    schedule.push(lineup)
+    state = search.state_after(state, lineup)
+  }
+
+  schedule
+}
