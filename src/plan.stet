@@ -1,0 +1,33 @@
+// Chooses between the schedule that the search proposes and the old module's.
+import ./fuel { FuelTable, Usage }
+import ./lineup { Lineup }
+import ./rules { Breach, Rules }
+import ./search
+
+pub data Schedule { lineups: List<Lineup>, usage: Usage }
+
+pub type Verdict = old_is_invalid(Breach) | old_burns_more | old_is_kept
+
+pub data Plan { chosen: Schedule, previous: Schedule, verdict: Verdict }
+
+fn Schedule.of(rules: Rules, table: FuelTable, lineups: [Lineup]) -> Schedule {
+  Schedule { lineups, usage: table.usage(rules.initial_lineup(), lineups) }
+}
+
+// A tie goes to the old schedule, since there's nothing to gain by changing it.
+fn choose(rules: Rules, take proposed: Schedule, take previous: Schedule) -> Plan {
+  if rules.first_breach(previous.lineups) is some(breach) {
+    Plan { chosen: proposed, previous, verdict: :old_is_invalid(breach) }
+  } else if previous.usage.total() > proposed.usage.total() {
+    Plan { chosen: proposed, previous, verdict: :old_burns_more }
+  } else {
+    Plan { chosen: previous, previous, verdict: :old_is_kept }
+  }
+}
+
+pub fn Plan.of(rules: Rules, table: FuelTable, old_lineups: [Lineup]) -> Plan {
+  proposed = search.cheapest(rules, table)
+  if rules.first_breach(proposed) is not none { panic("the search only finds valid schedules") }
+
+  choose(rules, Schedule.of(rules, table, proposed), Schedule.of(rules, table, old_lineups))
+}
