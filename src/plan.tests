@@ -1,4 +1,9 @@
-import ./helpers { forecast_of, plain_station }
+import arrays
+import ./forecast { Demand, Forecast }
+import ./helpers { clock, forecast_of, maintenance, plain_station }
+import ./rules { Conflict }
+import ./station { Generator, Station }
+import ./units { Kw, Litres }
 
 // Any one machine is enough for these two hours, and they all burn the same.
 fn decide(proposed: [Lineup], previous: [Lineup]) -> (List<Lineup>, Verdict) {
@@ -25,4 +30,158 @@ test "an invalid old schedule is replaced, however little it burns" {
     == ([7, 7], :old_is_invalid(Breach { hour: 1, fault: :stops_too_soon(2) }))
   expect decide([7, 7], [0, 0])
     == ([7, 7], :old_is_invalid(Breach { hour: 0, fault: :avoidable_shortfall }))
+}
+
+// The rest of this file is a model that tries every schedule of a small world. It's written from
+// the spec's words, and calls none of the program's code, in Stet or in C.
+
+type Small = Int where 0 <= it <= 4
+
+// Fuel is in litres and power is in tens of kW. A curve rises by `slope` from point to point.
+data SmallMachine {
+  size: Small,
+  idle: Small,
+  slope: Small,
+  heat_slope: Small,
+  start: Small,
+  extra_hours: Small,
+  running_for: Small?,
+  jobs: [(Small, Bool)?; 2],
+}
+
+data SmallHour { load: Small, heat: Small }
+data World { machines: [SmallMachine; 3], hours: [SmallHour; 4], reserve: Small }
+
+fn SmallMachine.rating(self) -> Int { 2 + @size }
+fn SmallMachine.minimum(self) -> Int { 1 + @extra_hours }
+
+// A job lasts one hour or two, and may be before the forecast or after it.
+fn SmallMachine.windows(self) -> List<(Int, Int)> {
+  @jobs.filter_map(job => {
+    (at, is_long) = try job
+    if is_long { (2 * at - 1, 2 * at + 1) } else { (at, at + 1) }
+  })
+}
+
+fn SmallMachine.is_serviced(self, hour: Int) -> Bool {
+  @windows().any(((from, until)) => from <= hour < until)
+}
+
+// Plays the hours through, and goes on past the forecast until the minimum time is up.
+fn SmallMachine.can_do(self, runs: [Bool]) -> Bool {
+  var run_length: Int? = @running_for
+  for hour in 0..runs.size + @minimum() {
+    is_bound = run_length is some(length) and length < @minimum()
+    is_on = if hour < runs.size { runs[hour] } else { is_bound }
+    if (is_on and @is_serviced(hour)) or (is_bound and not is_on) { return false }
+    run_length = if is_on { (run_length else 0) + 1 } else { none }
+  }
+
+  true
+}
+
+fn is_on(lineup: Int, machine: Int) -> Bool { ((lineup >> machine) & 1) == 1 }
+
+fn World.capacity(self, lineup: Int) -> Int {
+  [0, 1, 2].sum(machine => if is_on(lineup, machine) { @machines[machine].rating() } else { 0 })
+}
+
+fn World.shortfall(self, hour: Int, lineup: Int) -> Int {
+  max(2 * @hours[hour].load + @reserve - @capacity(lineup), 0)
+}
+
+fn rounded(numerator: Int, denominator: Int) -> Int {
+  (2 * numerator + denominator) / (2 * denominator)
+}
+
+// In hundredths of a litre. The boiler burns 0.1 litres for each kWh.
+fn World.fuel(self, schedule: [Lineup]) -> Int {
+  var fuel = 0
+  for hour, lineup in schedule {
+    capacity = @capacity(lineup)
+    load = min(2 * @hours[hour].load, capacity)
+    var missing_heat = 200 * @hours[hour].heat
+    for number, machine in @machines {
+      if not is_on(lineup, number) { continue }
+      was_on = if hour > 0 {
+        is_on(schedule[hour - 1], number)
+      } else {
+        machine.running_for is not none
+      }
+
+      if not was_on { fuel += 100 * machine.start }
+      fuel += 100 * machine.idle + rounded(400 * machine.slope * load, capacity)
+      missing_heat -= rounded(400 * machine.heat_slope * load, capacity)
+    }
+
+    fuel += max(missing_heat, 0)
+  }
+
+  fuel
+}
+
+const every_schedule: List<[Lineup; 4]> =
+  List.filled_by(4096, n => [n % 8, n / 8 % 8, n / 64 % 8, n / 512])
+
+// The schedules that the machines can do, and that no other of those betters in any hour's cover.
+fn World.valid_schedules(self) -> List<[Lineup; 4]> {
+  possible = every_schedule.filter(schedule => every number in 0..3 {
+    @machines[number].can_do(arrays.map(schedule, lineup => is_on(lineup, number)))
+  })
+
+  least =
+    List.filled_by(4, hour => possible.map(each_one => @shortfall(hour, each_one[hour])).min())
+  possible.filter(schedule => every hour in 0..4 {
+    @shortfall(hour, schedule[hour]) == least[hour]
+  })
+}
+
+fn World.station(self) -> Station {
+  generators: [Generator; 3] = arrays.filled_by(number => {
+    machine = @machines[number]
+    Generator {
+      name: "{number}",
+      rating_kw: Kw.units(100 * machine.rating()),
+      litres_per_hour: arrays.filled_by(
+        at => Litres.units(100 * (machine.idle + at * machine.slope))
+      ),
+      heat_kw: arrays.filled_by(at => Kw.units(100 * at * machine.heat_slope)),
+      start_litres: Litres.units(100 * machine.start),
+      min_run_hours: machine.minimum(),
+      running_for_hours: machine.running_for,
+      maintenance: machine.windows().map(((from, until)) => maintenance(from, until)),
+    }
+  })
+
+  Station { reserve_kw: Kw.units(100 * @reserve), boiler_litres_per_kwh: 0.1, generators }
+}
+
+fn World.forecast(self) -> Forecast {
+  List.filled_by(4, hour => Demand {
+    time: clock(hour),
+    load_kw: Kw.units(200 * @hours[hour].load),
+    heat_kw: Kw.units(200 * @hours[hour].heat),
+  })
+}
+
+test "the plan is the best of every schedule in a small world" (
+  world: World,
+  previous: [Lineup; 4],
+) {
+  valid = world.valid_schedules()
+  least_fuel = valid.map(schedule => world.fuel(schedule)).min() else {
+    expect Rules.of(world.station(), world.forecast()) fails Conflict { .. }
+    return
+  }
+
+  rules = Rules.of(world.station(), world.forecast())
+  expect every_schedule.filter(schedule => rules.first_breach(schedule) is none) == valid
+
+  plan = Plan.of(rules, FuelTable.of(world.station(), world.forecast()), previous)
+  expect valid.any(schedule => schedule[..] == plan.chosen.lineups[..])
+  expect world.fuel(plan.chosen.lineups) == least_fuel
+  expect plan.chosen.usage.total().units == least_fuel
+  expect plan.previous.usage.total().units == world.fuel(previous)
+  expect (plan.verdict is :old_is_kept)
+    == (valid.has(previous) and world.fuel(previous) == least_fuel)
 }
