@@ -1,12 +1,18 @@
 // generators STATION FORECAST
 //
-// Reports the hours of the forecast that the generators can't cover.
+// Prints an hourly schedule for the generators, and its fuel beside the old module's. Exits with 1
+// if an hour is short, with 2 for bad input and with 3 if output was lost.
 import cli
 import io
 import system
-import ./forecast
+import ./forecast { Forecast }
+import ./fuel { FuelTable }
+import ./old_module { Plant }
+import ./plan { Plan }
+import ./report { Report }
 import ./rules { Rules }
-import ./station
+import ./station { Station }
+import ./thresholds { old_schedule }
 
 // Schedules the station's three generators across a forecast.
 data Options {
@@ -24,27 +30,30 @@ fn read(file: cli.File) -> Text {
   io.read_text(file.path()) catch e { fail bad_input("{e}") }
 }
 
+fn read_station(file: cli.File) -> Station {
+  text = read(file)
+  station.parse(text) catch e { fail bad_input("{file}: {e}") }
+}
+
+fn read_forecast(file: cli.File) -> Forecast {
+  text = read(file)
+  forecast.parse(text) catch e { fail bad_input("{file}: {e}") }
+}
+
 // Returns whether every hour is covered.
 fn run(options: Options) -> Bool {
-  station_text = read(options.station)
-  forecast_text = read(options.forecast)
-  plant = station.parse(station_text) catch e { fail bad_input("{options.station}: {e}") }
-  hours = forecast.parse(forecast_text) catch e { fail bad_input("{options.forecast}: {e}") }
-  limits = Rules.of(plant, hours) catch e { fail bad_input("{options.station}: {e}") }
+  station = read_station(options.station)
+  forecast = read_forecast(options.forecast)
+  rules = Rules.of(station, forecast) catch e { fail bad_input("{options.station}: {e}") }
 
-  var output = ""
-  for hour, lineup in limits.flat_out() {
-    shortfall = limits.shortfall(hour, lineup)
-    if shortfall > 0 {
-      output.add("{hours[hour].time} is short by {shortfall} kW\n")
-    }
-  }
-
-  io.write_stdout(output) catch e {
+  table = FuelTable.of(station, forecast)
+  plan = Plan.of(rules, table, old_schedule(Plant.of(station), rules, forecast))
+  report = Report { station, forecast, rules, table, plan }
+  io.write_stdout(report.text()) catch e {
     fail Failure { exit_code: 3, message: "the output is incomplete: {e}" }
   }
 
-  output.is_empty()
+  report.shortfalls().is_empty()
 }
 
 fn main() -> u8 {

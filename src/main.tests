@@ -1,5 +1,5 @@
 // These tests run the real main on a simulated machine.
-import server/scenarios { CommandResult, run_command, write_file }
+import server/scenarios { CommandResult, run_command, start_command, write_file }
 
 const example_station: [u8] = embed "../example/station.json"
 const example_forecast: [u8] = embed "../example/forecast.csv"
@@ -16,12 +16,29 @@ fn refused(message: Str) -> CommandResult {
   CommandResult { exit_code: 2, stderr: "generators: {message}\n" }
 }
 
+test "the example is covered, on less fuel than the old module burns" with scenarios {
+  with_example(() => {
+    result = schedule()
+    expect result.exit_code == 0 and result.stderr == ""
+    expect result.stdout.lines().count(line => line.starts_with("2027-")) == 72
+    expect result.stdout.contains("This schedule burns 18.97 L less.")
+  })
+}
+
 test "a shortfall is reported, and the exit code is 1" with scenarios {
   with_example(() => {
-    expect schedule() == CommandResult {}
     write_file("forecast.csv", "{header}2027-06-21 18:00,310.1,0\n")
-    expect schedule()
-      == CommandResult { exit_code: 1, stdout: "2027-06-21 18:00 is short by 0.1 kW\n" }
+    result = schedule()
+    expect result.exit_code == 1
+    expect result.stdout.ends_with("2027-06-21 18:00  0.1 kW short, all of it reserve\n")
+  })
+}
+
+test "a reader that goes away is reported, and the exit code is 3" with scenarios {
+  with_example(() => {
+    process = start_command("station.json forecast.csv")
+    process.close_output()
+    expect process.wait_for_exit(1m) == 3
   })
 }
 

@@ -1,0 +1,142 @@
+// The text that the technician reads: the hourly schedule, both fuel totals and any shortfall.
+import printf
+import unicode
+import ./forecast { Forecast }
+import ./fuel { FuelTable, Usage }
+import ./lineup { Lineup, Machine, has, machine_count }
+import ./plan { Plan }
+import ./rules { Breach, Rules }
+import ./station { Station }
+import ./units { Kw }
+
+pub data Report {
+  station: read Station,
+  forecast: read Forecast,
+  rules: read Rules,
+  table: read FuelTable,
+  plan: read Plan,
+}
+
+// What's missing from the load plus the reserve in one hour.
+pub data Shortfall { hour: Int, missing: Kw }
+
+pub fn Report.shortfalls(self) -> List<Shortfall> {
+  var shortfalls = List<Shortfall>()
+  for hour, lineup in @plan.chosen.lineups {
+    missing = @rules.shortfall(hour, lineup)
+    if missing > 0 { shortfalls.push(Shortfall { hour, missing }) }
+  }
+
+  shortfalls
+}
+
+pub fn Report.text(self) -> Text {
+  sections: List<Text> = [@hourly_table(), @totals_table(), @verdict_line(), @shortfall_lines()]
+  sections.join("\n")
+}
+
+// A name comes from a file, so it's kept from moving the terminal's cursor.
+fn Report.name(self, machine: Machine) -> Text {
+  printf.replace_control_chars(@station.generators[machine].name)
+}
+
+table status(ran_before: Bool, runs: Bool, is_in_maintenance: Bool) -> Str {
+  false | true  | _     => "START"
+  true  | true  | _     => "run"
+  true  | false | _     => "STOP"
+  false | false | true  => "maint"
+  false | false | false => "-"
+}
+
+fn Report.names_in(self, lineup: Lineup) -> Text {
+  var names = List<Text>()
+  for machine in 0..machine_count {
+    if has(lineup, machine) { names.push(@name(machine)) }
+  }
+
+  if names.is_empty() { "-" } else { names.join("+") }
+}
+
+fn Report.hourly_row(self, hour: Int, lineup: Lineup) -> List<Text> {
+  before = @rules.lineup_before(@plan.chosen.lineups, hour)
+  usage = @table.in_hour(hour, before, lineup)
+  missing = @rules.shortfall(hour, lineup)
+
+  var row: List<Text> = ["{@forecast[hour].time}", "{@forecast[hour].load_kw}"]
+  for machine, limits in @rules.machines {
+    row.push(status(has(before, machine), has(lineup, machine), limits.is_in_maintenance(hour)))
+  }
+
+  row.push(if missing > 0 { "{missing}" } else { "-" })
+  row.push("{usage.running + usage.starting}")
+  row.push("{usage.boiler}")
+  row.push(@names_in(@plan.previous.lineups[hour]))
+  row
+}
+
+fn Report.hourly_table(self) -> Text {
+  var header: List<Text> = ["Hour", "Load kW", @name(0), @name(1), @name(2)]
+  header.append(["Short kW", "Engines L", "Boiler L", "Old module"])
+
+  var rows: List<List<Text>> = [header]
+  for hour, lineup in @plan.chosen.lineups { rows.push(@hourly_row(hour, lineup)) }
+  unicode.format_table(rows, [:left, :right, :left, :left, :left, :right, :right, :right])
+}
+
+fn totals_row(title: Str, usage: Usage) -> List<Text> {
+  [title, "{usage.running}", "{usage.starting}", "{usage.boiler}", "{usage.total()}"]
+}
+
+fn Report.totals_table(self) -> Text {
+  rows: List<List<Text>> = [
+    ["Fuel in litres", "Running", "Starting", "Boiler", "Total"],
+    totals_row("This schedule", @plan.chosen.usage),
+    totals_row("Old module", @plan.previous.usage),
+  ]
+
+  unicode.format_table(rows, [:left, :right, :right, :right, :right])
+}
+
+fn Report.describe(self, breach: Breach) -> Text {
+  deed = match breach.fault {
+    :runs_in_maintenance(machine) => "runs {@name(machine)} during its maintenance"
+    :starts_too_near_maintenance(machine) => "starts {@name(machine)} too near its maintenance"
+    :stops_too_soon(machine) => "stops {@name(machine)} before its minimum time"
+    :avoidable_shortfall => "falls further short than it has to"
+  }
+
+  "at {@forecast[breach.hour].time} it {deed}"
+}
+
+fn Report.verdict_line(self) -> Text {
+  saving = @plan.previous.usage.total() - @plan.chosen.usage.total()
+  comparison = "This schedule burns {saving.abs()} L {if saving < 0 { "more" } else { "less" }}."
+  match @plan.verdict {
+    :old_is_kept =>
+      "The old schedule is kept: it's valid, and the search found none that burns less.\n"
+    :old_burns_more => "{comparison} The old one is valid too.\n"
+    :old_is_invalid(breach) => "{comparison} The old one isn't valid: {@describe(breach)}.\n"
+  }
+}
+
+fn Report.shortfall_lines(self) -> Text {
+  shortfalls = @shortfalls()
+  if shortfalls.is_empty() {
+    return "The load and the reserve are covered in every hour.\n"
+  }
+
+  var lines = "SHORTFALL in {shortfalls.size.with_noun("hour", "hours")}, "
+  lines.add("even with every machine running that may:\n")
+  for shortfall in shortfalls {
+    unserved = shortfall.missing - @station.reserve_kw
+    part = if unserved > 0 {
+      "{unserved} kW of it load that must be shed"
+    } else {
+      "all of it reserve"
+    }
+
+    lines.add("{@forecast[shortfall.hour].time}  {shortfall.missing} kW short, {part}\n")
+  }
+
+  lines
+}

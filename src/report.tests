@@ -1,0 +1,64 @@
+import ./helpers { forecast_of, maintenance, plain_station }
+import ./old_module { Plant }
+import ./thresholds { old_schedule }
+import ./units { Power }
+
+fn report_on(station: Station, loads: [Power], heat_kw: Power = 0) -> Text {
+  forecast = forecast_of(loads, heat_kw)
+  rules = Rules.of(station, forecast)
+  table = FuelTable.of(station, forecast)
+  plan = Plan.of(rules, table, old_schedule(Plant.of(station), rules, forecast))
+  Report { station, forecast, rules, table, plan }.text()
+}
+
+test "the whole report, with a shortfall of reserve and one of load" {
+  var station = plain_station()
+  station.generators[2].maintenance = [maintenance(0, 9)]
+  expect report_on(station, [40, 160, 175, 80], heat_kw: 50) == """
+    Hour              Load kW  A      B      C      Short kW  Engines L  Boiler L  Old module
+    2027-06-21 00:00     40.0  START  -      maint         -      15.00      1.00  A
+    2027-06-21 01:00    160.0  run    START  maint      10.0      41.00      0.00  A+B
+    2027-06-21 02:00    175.0  run    run    maint      25.0      36.00      0.00  A+B
+    2027-06-21 03:00     80.0  STOP   run    maint         -      18.00      0.00  B
+
+    Fuel in litres  Running  Starting  Boiler   Total
+    This schedule    100.00     10.00    1.00  111.00
+    Old module       100.00     10.00    1.00  111.00
+
+    The old schedule is kept: it's valid, and the search found none that burns less.
+
+    SHORTFALL in 2 hours, even with every machine running that may:
+    2027-06-21 01:00  10.0 kW short, all of it reserve
+    2027-06-21 02:00  25.0 kW short, 15.0 kW of it load that must be shed
+
+    """
+}
+
+test "the saving over a valid old schedule is given" {
+  expect report_on(plain_station(), [80, 40, 80]).ends_with("""
+    This schedule     46.00      5.00    0.00  51.00
+    Old module        46.00     15.00    0.00  61.00
+
+    This schedule burns 10.00 L less. The old one is valid too.
+
+    The load and the reserve are covered in every hour.
+
+    """)
+}
+
+test "an old schedule that burns less by breaking a rule is explained" {
+  var station = plain_station()
+  station.generators[2].min_run_hours = 3
+  station.generators[2].running_for_hours = 0
+  station.generators[2].litres_per_hour = [20, 30, 40, 50, 60]
+  expect report_on(station, [40, 40]).contains(
+    "burns 31.00 L more. The old one isn't valid: "
+      + "at 2027-06-21 00:00 it stops C before its minimum time.\n"
+  )
+}
+
+test "a name can't send a control code to the terminal" {
+  var station = plain_station()
+  station.generators[0].name = "A\u{1b}[2J"
+  expect not report_on(station, [40]).has(0x1b)
+}
