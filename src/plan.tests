@@ -1,4 +1,5 @@
 import arrays
+import random
 import ./forecast { Demand, Forecast }
 import ./helpers { clock, forecast_of, maintenance, plain_station }
 import ./rules { Conflict }
@@ -164,10 +165,7 @@ fn World.forecast(self) -> Forecast {
   })
 }
 
-test "the plan is the best of every schedule in a small world" (
-  world: World,
-  previous: [Lineup; 4],
-) {
+fn expect_best_plan(world: World, previous: [Lineup; 4]) {
   valid = world.valid_schedules()
   least_fuel = valid.map(schedule => world.fuel(schedule)).min() else {
     expect Rules.of(world.station(), world.forecast()) fails Conflict { .. }
@@ -184,4 +182,42 @@ test "the plan is the best of every schedule in a small world" (
   expect plan.previous.usage.total().units == world.fuel(previous)
   expect (plan.verdict is :old_is_kept)
     == (valid.has(previous) and world.fuel(previous) == least_fuel)
+}
+
+test "the plan is the best of every schedule in a small world" (
+  world: World,
+  previous: [Lineup; 4],
+) {
+  expect_best_plan(world, previous)
+}
+
+fn draw_machine(edit rng: random.Rng) -> SmallMachine {
+  SmallMachine {
+    size: rng.below(5),
+    idle: rng.below(5),
+    slope: rng.below(5),
+    heat_slope: rng.below(5),
+    start: rng.below(5),
+    extra_hours: rng.below(5),
+    running_for: if rng.below(3) == 0 { rng.below(5) } else { none },
+    jobs: arrays.filled_by(_ => {
+      if rng.below(4) == 0 { (rng.below(5), rng.below(2) == 0) } else { none }
+    }),
+  }
+}
+
+// Generated worlds lean toward zeros and conflicts, where most schedules tie or none exists. These
+// are spread evenly, so that starts and the boiler often decide which schedule is best.
+test "the plan is the best in 300 evenly drawn worlds" {
+  set_time_limit(120s)
+  var rng = random.new(1)
+  for _ in 0..300 {
+    world = World {
+      machines: arrays.filled_by(_ => draw_machine(edit rng)),
+      hours: arrays.filled_by(_ => SmallHour { load: rng.below(5), heat: rng.below(5) }),
+      reserve: rng.below(3),
+    }
+
+    expect_best_plan(world, every_schedule[rng.below(every_schedule.size)])
+  }
 }
