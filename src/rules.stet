@@ -5,6 +5,9 @@ import ./lineup { Lineup, Machine, has, lineup_where, machine_count }
 import ./machine { Limits }
 import ./station { Name, Station }
 import ./units { Kw }
+import ./validity {
+  covers, is_available, is_still_owed, is_valid, power_of, started_lately, starts, treats_well,
+}
 
 pub data Rules {
   machines: [Limits; machine_count],
@@ -49,14 +52,28 @@ pub fn Rules.capacity(self, lineup: Lineup) -> Kw {
 }
 
 pub fn Rules.shortfall(self, hour: Int, lineup: Lineup) -> Kw {
+  claim result.units == max(@needs[hour].units - power_of(self, lineup), 0)
+
   max(@needs[hour] - @capacity(lineup), 0)
+}
+
+pub spec fn is_flat_out(rules: Rules, hour: Int, lineup: Lineup) -> Bool {
+  has(lineup, 0) == is_available(rules.machines[0], hour)
+    and has(lineup, 1) == is_available(rules.machines[1], hour)
+    and has(lineup, 2) == is_available(rules.machines[2], hour)
 }
 
 // The schedule that runs every machine whenever it may. Running in one hour never keeps a machine
 // from running in another, so no schedule has more power than this one in any hour.
 pub fn Rules.flat_out(self) -> List<Lineup> {
+  claim result.size == @needs.size
+  claim every hour in 0..result.size { is_flat_out(self, hour, result[hour]) }
+
   var schedule = List<Lineup>()
   for hour in 0..@hour_count() {
+    invariant schedule.size == hour
+    invariant every done in 0..hour { is_flat_out(self, done, schedule[done]) }
+
     before = @lineup_before(schedule, hour)
     schedule.push(lineup_where(machine => @machines[machine].may_run(hour, has(before, machine))))
   }
@@ -73,10 +90,17 @@ pub type Fault =
 pub data Breach { hour: Size, fault: Fault }
 
 fn Rules.is_start(self, schedule: [Lineup], machine: Machine, hour: Int) -> Bool {
+  require 0 <= hour < schedule.size
+  claim result == starts(self, schedule, machine, hour)
+
   has(schedule[hour], machine) and not has(@lineup_before(schedule, hour), machine)
 }
 
 fn Rules.is_in_minimum_time(self, schedule: [Lineup], machine: Machine, hour: Size) -> Bool {
+  require hour < schedule.size
+  claim result
+    == (is_still_owed(@machines[machine], hour) or started_lately(self, schedule, machine, hour))
+
   limits = @machines[machine]
   earliest_start = max(hour + 1 - limits.min_hours, 0)
   hour < limits.hours_owed()
@@ -84,6 +108,9 @@ fn Rules.is_in_minimum_time(self, schedule: [Lineup], machine: Machine, hour: Si
 }
 
 fn Rules.machine_fault(self, schedule: [Lineup], machine: Machine, hour: Size) -> Fault? {
+  require hour < schedule.size
+  claim (result is none) == treats_well(self, schedule, machine, hour)
+
   limits = @machines[machine]
   if not has(schedule[hour], machine) {
     if @is_in_minimum_time(schedule, machine, hour) { :stops_too_soon(machine) } else { none }
@@ -99,9 +126,15 @@ fn Rules.machine_fault(self, schedule: [Lineup], machine: Machine, hour: Size) -
 // Returns the earliest thing that's wrong with a schedule, or none if it's valid.
 pub fn Rules.first_breach(self, schedule: [Lineup]) -> Breach? {
   require schedule.size == @hour_count()
+  claim (result is none) == is_valid(self, schedule)
 
   flat_out = @flat_out()
   for hour, lineup in schedule {
+    invariant every done in 0..hour { covers(self, done, schedule[done]) }
+    invariant every done in 0..hour {
+      every machine in 0..machine_count { treats_well(self, schedule, machine, done) }
+    }
+
     for machine in 0..machine_count {
       if @machine_fault(schedule, machine, hour) is some(fault) { return Breach { hour, fault } }
     }

@@ -1,0 +1,139 @@
+// What it means for a schedule to be valid, for the claims. It's written from SPEC.md, apart from
+// the code in rules.stet and machine.stet that it judges, and calls none of that code.
+import ./lineup { Lineup, Machine, has, machine_count }
+import ./machine { Limits }
+import ./rules { Rules }
+
+// An hour below 0 stands for the time before the forecast.
+pub spec fn runs(rules: Rules, schedule: [Lineup], machine: Machine, hour: Int) -> Bool {
+  if hour < 0 { return rules.machines[machine].running_for is not none }
+  hour < schedule.size and has(schedule[hour], machine)
+}
+
+pub spec fn starts(rules: Rules, schedule: [Lineup], machine: Machine, hour: Int) -> Bool {
+  runs(rules, schedule, machine, hour) and not runs(rules, schedule, machine, hour - 1)
+}
+
+pub spec fn is_serviced(limits: Limits, hour: Int) -> Bool {
+  any window in limits.maintenance { window.from <= hour < window.until }
+}
+
+// A run of the minimum length that begins at `start` overlaps no maintenance.
+pub spec fn has_room(limits: Limits, start: Int) -> Bool {
+  every window in limits.maintenance {
+    window.until <= start or start + limits.min_hours <= window.from
+  }
+}
+
+// In this hour, a run that began before the forecast is still short of its minimum time.
+pub spec fn is_still_owed(limits: Limits, hour: Int) -> Bool {
+  limits.running_for is some(hours) and hours + hour < limits.min_hours
+}
+
+pub spec fn started_lately(rules: Rules, schedule: [Lineup], machine: Machine, hour: Int) -> Bool {
+  any start in 0..hour {
+    starts(rules, schedule, machine, start) and hour < start + rules.machines[machine].min_hours
+  }
+}
+
+// A machine that runs isn't in maintenance, nor started too near it. One that doesn't run has no
+// minimum time left.
+pub spec fn treats_well(rules: Rules, schedule: [Lineup], machine: Machine, hour: Int) -> Bool {
+  limits = rules.machines[machine]
+  if runs(rules, schedule, machine, hour) {
+    not is_serviced(limits, hour)
+      and (runs(rules, schedule, machine, hour - 1) or has_room(limits, hour))
+  } else {
+    not is_still_owed(limits, hour) and not started_lately(rules, schedule, machine, hour)
+  }
+}
+
+pub spec fn keeps_machine_rules(rules: Rules, schedule: [Lineup]) -> Bool {
+  schedule.size == rules.needs.size and every hour in 0..schedule.size {
+    every machine in 0..machine_count { treats_well(rules, schedule, machine, hour) }
+  }
+}
+
+// The machine could be started in this hour, or could have been running and go on.
+pub spec fn is_available(limits: Limits, hour: Int) -> Bool {
+  decreases hour + 1
+
+  if hour < 0 { return limits.running_for is not none }
+  has_room(limits, hour) or (is_available(limits, hour - 1) and not is_serviced(limits, hour))
+}
+
+// In tenths of a kW.
+pub spec fn power(rules: Rules, first: Bool, second: Bool, third: Bool) -> Int {
+  (if first { rules.machines[0].rating.units } else { 0 })
+    + (if second { rules.machines[1].rating.units } else { 0 })
+    + (if third { rules.machines[2].rating.units } else { 0 })
+}
+
+pub spec fn power_of(rules: Rules, lineup: Lineup) -> Int {
+  power(rules, has(lineup, 0), has(lineup, 1), has(lineup, 2))
+}
+
+pub spec fn available_power(rules: Rules, hour: Int) -> Int {
+  power(
+    rules,
+    is_available(rules.machines[0], hour),
+    is_available(rules.machines[1], hour),
+    is_available(rules.machines[2], hour),
+  )
+}
+
+// The lineup covers the load and the reserve, or else gives all the power that's available.
+pub spec fn covers(rules: Rules, hour: Int, lineup: Lineup) -> Bool {
+  0 <= hour < rules.needs.size
+    and power_of(rules, lineup) >= min(rules.needs[hour].units, available_power(rules, hour))
+}
+
+pub spec fn is_valid(rules: Rules, schedule: [Lineup]) -> Bool {
+  keeps_machine_rules(rules, schedule)
+    and every hour in 0..schedule.size { covers(rules, hour, schedule[hour]) }
+}
+
+// The rest of this file checks those definitions against the harm that they're there to prevent.
+
+// Whatever a valid schedule leaves short, so does every schedule that the machines can do.
+pub proof fn no_shortfall_is_avoidable(rules: Rules, valid: [Lineup], rival: [Lineup], hour: Size) {
+  require is_valid(rules, valid), keeps_machine_rules(rules, rival), hour < valid.size
+  claim power_of(rules, valid[hour]) >= min(rules.needs[hour].units, power_of(rules, rival[hour]))
+
+  only_available_machines_run(rules, rival, 0, hour)
+  only_available_machines_run(rules, rival, 1, hour)
+  only_available_machines_run(rules, rival, 2, hour)
+}
+
+proof fn only_available_machines_run(
+  rules: Rules,
+  schedule: [Lineup],
+  machine: Machine,
+  hour: Int,
+) {
+  require keeps_machine_rules(rules, schedule)
+  decreases hour + 1
+  claim if runs(rules, schedule, machine, hour) { is_available(rules.machines[machine], hour) }
+
+  if hour >= 0 {
+    only_available_machines_run(rules, schedule, machine, hour - 1)
+  }
+}
+
+// Each hour of the minimum time after a start is free of maintenance, even past the forecast, and
+// the machine runs in each of them that the forecast has.
+pub proof fn no_run_is_cut_short(
+  rules: Rules,
+  schedule: [Lineup],
+  machine: Machine,
+  start: Size,
+  hour: Int,
+) {
+  require is_valid(rules, schedule), starts(rules, schedule, machine, start)
+  require start <= hour < start + rules.machines[machine].min_hours
+  claim not is_serviced(rules.machines[machine], hour)
+  claim if hour < schedule.size { has(schedule[hour], machine) }
+
+  prove treats_well(rules, schedule, machine, start)
+  prove if hour < schedule.size { treats_well(rules, schedule, machine, hour) }
+}
