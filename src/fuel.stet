@@ -12,6 +12,30 @@ pub data Burn { running: Litres, boiler: Litres }
 
 pub data FuelTable { hours: List<[Burn; lineup_count]>, start_litres: [Fuel; machine_count] }
 
+// These say what's burned for the claims, in hundredths of a litre.
+pub spec fn start_fuel(table: FuelTable, before: Lineup, lineup: Lineup) -> Int {
+  (if has(lineup, 0) and not has(before, 0) { table.start_litres[0].units } else { 0 })
+    + (if has(lineup, 1) and not has(before, 1) { table.start_litres[1].units } else { 0 })
+    + (if has(lineup, 2) and not has(before, 2) { table.start_litres[2].units } else { 0 })
+}
+
+pub spec fn hour_fuel(table: FuelTable, initial: Lineup, schedule: [Lineup], hour: Int) -> Int {
+  if hour < 0 or hour >= schedule.size or hour >= table.hours.size { return 0 }
+  before = if hour == 0 { initial } else { schedule[hour - 1] }
+  burned = table.hours[hour][schedule[hour]]
+  start_fuel(table, before, schedule[hour]) + burned.running.units + burned.boiler.units
+}
+
+// The fuel of the first `hours` hours.
+pub spec fn fuel_until(table: FuelTable, initial: Lineup, schedule: [Lineup], hours: Int) -> Int {
+  if hours <= 0 { return 0 }
+  fuel_until(table, initial, schedule, hours - 1) + hour_fuel(table, initial, schedule, hours - 1)
+}
+
+pub spec fn fuel_of(table: FuelTable, initial: Lineup, schedule: [Lineup]) -> Int {
+  fuel_until(table, initial, schedule, schedule.size)
+}
+
 // The boiler makes up the heat that the generators don't give. Spare heat isn't stored.
 fn boiler_fuel(demand: Kw, waste_heat: Kw, rate: BoilerRate) -> Litres {
   missing = max(demand - waste_heat, 0)
@@ -40,10 +64,14 @@ fn FuelTable.start_of(self, machine: Machine, before: Lineup, lineup: Lineup) ->
 }
 
 pub fn FuelTable.starting(self, before: Lineup, lineup: Lineup) -> Litres {
+  claim result.units == start_fuel(self, before, lineup)
+
   @start_of(0, before, lineup) + @start_of(1, before, lineup) + @start_of(2, before, lineup)
 }
 
 pub data Usage { running: Litres = 0, starting: Litres = 0, boiler: Litres = 0 }
+
+pub spec fn Usage.exact_total(self) -> Int { @running.units + @starting.units + @boiler.units }
 
 pub fn Usage.total(self) -> Litres { @running + @starting + @boiler }
 
@@ -54,8 +82,13 @@ pub fn FuelTable.in_hour(self, hour: Int, before: Lineup, lineup: Lineup) -> Usa
 
 // `initial` is the machines that are running when the schedule begins.
 pub fn FuelTable.usage(self, initial: Lineup, schedule: [Lineup]) -> Usage {
+  claim result.exact_total() == fuel_of(self, initial, schedule)
+
   var sum = Usage {}, before = initial
   for hour, lineup in schedule {
+    invariant sum.exact_total() == fuel_until(self, initial, schedule, hour)
+    invariant before == if hour == 0 { initial } else { schedule[hour - 1] }
+
     usage = @in_hour(hour, before, lineup)
     sum.running += usage.running
     sum.starting += usage.starting

@@ -1,14 +1,19 @@
 // Chooses between the schedule that the search proposes and the old module's.
-import ./fuel { FuelTable, Usage }
+import ./fuel { FuelTable, Usage, fuel_of }
 import ./lineup { Lineup }
 import ./rules { Breach, Rules }
 import ./search
+import ./validity { is_valid }
 
 pub data Schedule { lineups: List<Lineup>, usage: Usage }
 
 pub type Verdict = old_is_invalid(Breach) | old_burns_more | old_is_kept
 
 pub data Plan { chosen: Schedule, previous: Schedule, verdict: Verdict }
+
+spec fn is_counted(rules: Rules, table: FuelTable, schedule: Schedule) -> Bool {
+  schedule.usage.exact_total() == fuel_of(table, rules.initial_lineup(), schedule.lineups)
+}
 
 fn Schedule.of(rules: Rules, table: FuelTable, lineups: [Lineup]) -> Schedule {
   Schedule { lineups, usage: table.usage(rules.initial_lineup(), lineups) }
@@ -26,6 +31,17 @@ fn choose(rules: Rules, take proposed: Schedule, take previous: Schedule) -> Pla
 }
 
 pub fn Plan.of(rules: Rules, table: FuelTable, old_lineups: [Lineup]) -> Plan {
+  claim is_valid(rules, result.chosen.lineups)
+  claim result.previous.lineups == old_lineups
+  claim is_counted(rules, table, result.chosen) and is_counted(rules, table, result.previous)
+  claim (result.verdict is :old_is_invalid(_)) == not is_valid(rules, old_lineups)
+  claim if result.verdict is :old_is_kept { result.chosen.lineups == old_lineups }
+
+  // A valid old schedule is only replaced by one that burns less.
+  claim if is_valid(rules, old_lineups) and result.verdict is not :old_is_kept {
+    result.chosen.usage.exact_total() < result.previous.usage.exact_total()
+  }
+
   proposed = search.cheapest(rules, table)
   if rules.first_breach(proposed) is not none { panic("the search only finds valid schedules") }
 

@@ -8,6 +8,7 @@ import ./plan { Plan }
 import ./rules { Breach, Rules }
 import ./station { Station }
 import ./units { Kw }
+import ./validity { power_of }
 
 pub data Report {
   station: read Station,
@@ -20,7 +21,22 @@ pub data Report {
 // What's missing from the load plus the reserve in one hour.
 pub data Shortfall { hour: Int, missing: Kw }
 
+spec fn Report.lack(self, hour: Int) -> Int {
+  need = @rules.needs.get(hour) else return 0
+  lineup = @plan.chosen.lineups.get(hour) else return 0
+  need.units - power_of(@rules, lineup)
+}
+
 pub fn Report.shortfalls(self) -> List<Shortfall> {
+  require @plan.chosen.lineups.size == @rules.needs.size
+
+  // Every hour that isn't covered is listed, with what it lacks, and no other hour is.
+  claim every hour in 0..@rules.needs.size {
+    if @lack(hour) > 0 { result.any(shortfall => shortfall.hour == hour) }
+  }
+
+  claim every shortfall in result { shortfall.missing.units == @lack(shortfall.hour) > 0 }
+
   var shortfalls = List<Shortfall>()
   for hour, lineup in @plan.chosen.lineups {
     missing = @rules.shortfall(hour, lineup)

@@ -24,6 +24,12 @@ pub Conflict is Shown {
 }
 
 pub fn Rules.of(station: Station, forecast: Forecast) -> Rules {
+  claim if succeeds {
+    result.needs.size == forecast.size and every hour, demand in forecast {
+      result.needs[hour] == demand.load_kw + station.reserve_kw
+    }
+  }
+
   machines = arrays.map(station.generators, generator => Limits.of(generator, forecast[0].time))
   for machine, limits in machines {
     if not limits.can_finish_run() { fail Conflict { name: station.generators[machine].name } }
@@ -36,6 +42,10 @@ pub fn Rules.hour_count(self) -> Size { @needs.size }
 
 // The machines that are running when the forecast begins.
 pub fn Rules.initial_lineup(self) -> Lineup {
+  claim every machine in 0..machine_count {
+    has(result, machine) == (@machines[machine].running_for is not none)
+  }
+
   lineup_where(machine => @machines[machine].was_running())
 }
 
