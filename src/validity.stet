@@ -2,7 +2,7 @@
 // the code in rules.stet and machine.stet that it judges, and calls none of that code.
 import ./lineup { Lineup, Machine, has, machine_count }
 import ./machine { Limits }
-import ./rules { Rules }
+import ./rules { Rules, is_flat_out }
 
 // An hour below 0 stands for the time before the forecast.
 pub spec fn runs(rules: Rules, schedule: [Lineup], machine: Machine, hour: Int) -> Bool {
@@ -136,4 +136,54 @@ pub proof fn no_run_is_cut_short(
 
   prove treats_well(rules, schedule, machine, start)
   prove if hour < schedule.size { treats_well(rules, schedule, machine, hour) }
+}
+
+// So the rules never ask for the impossible: running flat out always keeps them.
+pub proof fn flat_out_is_valid(rules: Rules, schedule: [Lineup]) {
+  require schedule.size == rules.needs.size
+  require every hour in 0..schedule.size { is_flat_out(rules, hour, schedule[hour]) }
+  claim is_valid(rules, schedule)
+
+  prove every hour in 0..schedule.size {
+    every machine in 0..machine_count { treats_well(rules, schedule, machine, hour) }
+  } by {
+    flat_out_treats_well(rules, schedule, machine, hour)
+  }
+}
+
+proof fn flat_out_treats_well(rules: Rules, schedule: [Lineup], machine: Machine, hour: Int) {
+  require 0 <= hour < schedule.size
+  require every at in 0..schedule.size { is_flat_out(rules, at, schedule[at]) }
+  claim treats_well(rules, schedule, machine, hour)
+
+  limits = rules.machines[machine]
+  prove every at in -1..schedule.size {
+    runs(rules, schedule, machine, at) == is_available(limits, at)
+  }
+
+  prove limits.can_finish_run()
+  owed_hours_are_available(limits, hour)
+  prove every start in 0..hour {
+    if starts(rules, schedule, machine, start) and hour < start + limits.min_hours {
+      is_available(limits, hour)
+    }
+  } by {
+    stays_available(limits, start, hour)
+  }
+}
+
+proof fn owed_hours_are_available(limits: Limits, hour: Int) {
+  require limits.can_finish_run()
+  decreases hour + 1
+  claim if is_still_owed(limits, hour) { is_available(limits, hour) }
+
+  if hour >= 0 { owed_hours_are_available(limits, hour - 1) }
+}
+
+proof fn stays_available(limits: Limits, start: Int, hour: Int) {
+  require 0 <= start <= hour < start + limits.min_hours, has_room(limits, start)
+  decreases hour - start
+  claim is_available(limits, hour)
+
+  if hour > start { stays_available(limits, start, hour - 1) }
 }
