@@ -32,6 +32,12 @@ fn choose(rules: Rules, take proposed: Schedule, take previous: Schedule) -> Pla
 
 pub fn Plan.of(rules: Rules, table: FuelTable, old_lineups: [Lineup]) -> Plan {
   claim is_valid(rules, result.chosen.lineups)
+  claim every rival: List<Lineup> {
+    if is_valid(rules, rival) {
+      result.chosen.usage.exact_total() <= fuel_of(table, rules.initial_lineup(), rival)
+    }
+  }
+
   claim result.previous.lineups == old_lineups
   claim is_counted(rules, table, result.chosen) and is_counted(rules, table, result.previous)
   claim (result.verdict is :old_is_invalid(_)) == not is_valid(rules, old_lineups)
@@ -43,7 +49,5 @@ pub fn Plan.of(rules: Rules, table: FuelTable, old_lineups: [Lineup]) -> Plan {
   }
 
   proposed = search.cheapest(rules, table)
-  if rules.first_breach(proposed) is not none { panic("the search only finds valid schedules") }
-
   choose(rules, Schedule.of(rules, table, proposed), Schedule.of(rules, table, old_lineups))
 }

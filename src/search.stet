@@ -3,15 +3,23 @@
 // All that matters about the past is which machines are running, and how long each still has to.
 // So the search works back from the last hour, and finds the best lineup for every such state in
 // every hour. Then it follows those choices forward from the state that the station is in.
+part search_proof
+
 import arrays
-import ./fuel { FuelTable }
+import ./fuel { Burn, FuelTable, fuel_of, fuel_until, hour_fuel, start_fuel }
 import ./lineup { Lineup, Machine, has, lineup_count, lineup_where, machine_count }
-import ./rules { Rules }
+import ./rules { Rules, is_flat_out }
+import ./station { MinHours }
 import ./units { Litres }
+import ./validity {
+  covers, flat_out_is_valid, has_room, is_serviced, is_still_owed, is_valid, runs, started_lately,
+  starts, treats_well,
+}
 
 // For each machine, 0 if it's stopped. Otherwise it ran in the hour before, and the number is how
 // many hours it's committed to, counting that one. So at 1 it's free to stop.
-type State = [Int; machine_count]
+type Hold = Int where it >= 0
+type State = [Hold; machine_count]
 
 // What the rules allow in one hour, whatever came before.
 data Stage {
@@ -25,7 +33,7 @@ data Search {
   // The fuel to go from one lineup to another.
   starting: [[Litres; lineup_count]; lineup_count],
   // The minimum times. One that's longer than the forecast binds no more than its length does.
-  spans: [Int; machine_count],
+  spans: [MinHours; machine_count],
 }
 
 // The best lineup for an hour, and the fuel from then to the end of the forecast.
@@ -41,6 +49,9 @@ fn fits_hour(rules: Rules, hour: Int, lineup: Lineup, machine: Machine) -> Bool 
 }
 
 fn Stage.of(rules: Rules, table: FuelTable, hour: Int, flat_out: Lineup) -> Stage {
+  proved require hour >= 0 and is_flat_out(rules, hour, flat_out)
+  claim result.models(rules, table, hour)
+
   Stage {
     fuel: arrays.filled_by(lineup => {
       burn = table.hours[hour][lineup]
@@ -53,6 +64,8 @@ fn Stage.of(rules: Rules, table: FuelTable, hour: Int, flat_out: Lineup) -> Stag
 }
 
 fn Search.of(rules: Rules, table: FuelTable) -> Search {
+  claim result.models(rules, table)
+
   flat_out = rules.flat_out()
   Search {
     stages: List.filled_by(flat_out.size, hour => Stage.of(rules, table, hour, flat_out[hour])),
@@ -76,6 +89,8 @@ fn Search.state_at(self, index: Int) -> State {
 fn initial_state(running: Lineup) -> State {
   arrays.filled_by(machine => if has(running, machine) { 1 } else { 0 })
 }
+
+fn running_in(state: State) -> Lineup { lineup_where(machine => state[machine] > 0) }
 
 fn Search.state_after(self, state: State, lineup: Lineup) -> State {
   arrays.filled_by(machine => {
@@ -102,10 +117,21 @@ fn Stage.allows_change(self, state: State, lineup: Lineup) -> Bool {
 // `later` has the least fuel from the next hour on, for each state. Like it, the result is none for
 // a dead end, such as having stopped a machine that's needed when it can no longer be started.
 fn Search.best_choice(self, hour: Int, state: State, later: [Litres?]) -> Choice? {
+  proved require 0 <= hour < @stages.size and @fits(state) and @has_least(hour + 1, later)
+  claim same_fuel(result?.fuel, @least(hour, state))
+  claim if result is some(choice) { @is_best(hour, state, choice.lineup) }
+
   stage = @stages[hour]
-  before = lineup_where(machine => state[machine] > 0)
+  before = running_in(state)
   var best: Choice? = none
   for lineup in 0..lineup_count {
+    invariant same_fuel(best?.fuel, @least_below(hour, state, lineup))
+    invariant if best is some(choice) {
+      same_fuel(choice.fuel, @least_with(hour, state, choice.lineup))
+    }
+
+    proof index_leads_back(self, @state_after(state, lineup))
+
     this_hour = stage.fuel[lineup] else continue
     if not stage.allows_change(state, lineup) { continue }
     rest = later[@index_of(@state_after(state, lineup))] else continue
@@ -122,11 +148,24 @@ const dead_end: u8 = lineup_count
 
 // Returns the best lineup for each hour and state.
 fn Search.choices(self) -> List<List<u8>> {
+  claim result.size == @stages.size
+  claim every hour in 0..result.size { @has_best(hour, result[hour]) }
+
   var choices = List.filled(@stages.size, List<u8>())
   var later = List.filled<Litres?>(@state_count(), Litres.units(0))
   for hour in reverse 0..@stages.size {
+    invariant choices.size == @stages.size and @has_least(hour, later)
+    invariant every done in hour..choices.size { @has_best(done, choices[done]) }
+
     var lineups = List.filled(later.size, dead_end), fuel = List.filled<Litres?>(later.size, none)
     for index in 0..later.size {
+      invariant every done in 0..index {
+        same_fuel(fuel[done], @least(hour, @state_at(done)))
+          and @is_best(hour, @state_at(done), lineups[done])
+      }
+
+      invariant every left in index..later.size { fuel[left] is none and lineups[left] == dead_end }
+
       best = @best_choice(hour, @state_at(index), later) else continue
       lineups[index] = u8(best.lineup)
       fuel[index] = best.fuel
@@ -141,14 +180,41 @@ fn Search.choices(self) -> List<List<u8>> {
 
 pub fn cheapest(rules: Rules, table: FuelTable) -> List<Lineup> {
   require table.hours.size == rules.hour_count()
+  claim is_valid(rules, result)
+  claim every rival: List<Lineup> {
+    if is_valid(rules, rival) {
+      fuel_of(table, rules.initial_lineup(), result)
+        <= fuel_of(table, rules.initial_lineup(), rival)
+    }
+  }
 
   search = Search.of(rules, table)
+  proof start_is_no_dead_end(search, rules, table, rules.flat_out())
+
   var schedule = List<Lineup>(), state = initial_state(rules.initial_lineup())
-  for lineups in search.choices() {
+  for hour, lineups in search.choices() {
+    invariant schedule.size == hour and state == search.reached(rules, schedule)
+    invariant search.takes_best_steps(rules, schedule)
+    invariant search.least(hour, state) is not none
+
+    prove search.has_best(hour, lineups)
+    proof index_leads_back(search, state)
+    prove lineups[search.index_of(state)] != dead_end
+
     lineup = Lineup.of(lineups[search.index_of(state)])
       else panic("running flat out is always valid, so some schedule is")
     schedule.push(lineup)
     state = search.state_after(state, lineup)
+  }
+
+  proof best_steps_are_best(search, rules, table, schedule, schedule.size)
+  prove every rival: List<Lineup> {
+    if is_valid(rules, rival) {
+      fuel_of(table, rules.initial_lineup(), schedule)
+        <= fuel_of(table, rules.initial_lineup(), rival)
+    }
+  } by {
+    none_burns_less(search, rules, table, rival, 0)
   }
 
   schedule

@@ -1,0 +1,307 @@
+part of search
+
+// Why `cheapest` is right. `least` is the recurrence that the search fills in. A schedule is valid
+// exactly if the search allows each of its steps, so `least` is a bound on every valid schedule,
+// and a schedule that always takes the best step is valid and meets that bound.
+
+spec fn Search.fits(self, state: State) -> Bool {
+  0 <= state[0] <= @spans[0] and 0 <= state[1] <= @spans[1] and 0 <= state[2] <= @spans[2]
+}
+
+// The fuel for one hour, or none if the search doesn't allow that step.
+spec fn Search.step(self, hour: Int, state: State, lineup: Lineup) -> Int? {
+  stage = try @stages.get(hour)
+  fuel = try stage.fuel[lineup]
+  if not stage.allows_change(state, lineup) { return none }
+  @starting[running_in(state)][lineup].units + fuel.units
+}
+
+// The least fuel from this hour to the end.
+spec fn Search.least(self, hour: Int, state: State) -> Int? {
+  decreases (@stages.size - hour, lineup_count + 2)
+
+  if hour >= @stages.size { 0 } else { @least_below(hour, state, lineup_count) }
+}
+
+// The same, if this hour's lineup is below `limit`.
+spec fn Search.least_below(self, hour: Int, state: State, limit: Int) -> Int? {
+  decreases (@stages.size - hour, limit + 1)
+
+  if hour >= @stages.size or limit <= 0 or limit > lineup_count { return none }
+  others = @least_below(hour, state, limit - 1)
+  fuel = @least_with(hour, state, limit - 1) else return others
+  if others is some(so_far) and so_far <= fuel { so_far } else { fuel }
+}
+
+// The same, if this hour's lineup is `lineup`.
+spec fn Search.least_with(self, hour: Int, state: State, lineup: Lineup) -> Int? {
+  decreases (@stages.size - hour, 0)
+
+  if hour >= @stages.size { return none }
+  (try @step(hour, state, lineup)) + (try @least(hour + 1, @state_after(state, lineup)))
+}
+
+spec fn same_fuel(litres: Litres?, units: Int?) -> Bool {
+  if litres is some(fuel) { units is some(exact) and exact == fuel.units } else { units is none }
+}
+
+spec fn Search.is_best(self, hour: Int, state: State, choice: Int) -> Bool {
+  least = @least(hour, state) else return choice == dead_end
+  0 <= choice < lineup_count and @least_with(hour, state, choice) is some(fuel) and fuel == least
+}
+
+spec fn Search.has_least(self, hour: Int, fuel: [Litres?]) -> Bool {
+  fuel.size == @exact_state_count()
+    and every index in 0..fuel.size { same_fuel(fuel[index], @least(hour, @state_at(index))) }
+}
+
+spec fn Search.has_best(self, hour: Int, lineups: [u8]) -> Bool {
+  lineups.size == @exact_state_count()
+    and every index in 0..lineups.size { @is_best(hour, @state_at(index), lineups[index]) }
+}
+
+proof fn index_leads_back(search: Search, state: State) {
+  require search.fits(state), search.exact_state_count() <= Int.max_value()
+  claim 0 <= search.index_of(state) < search.exact_state_count()
+  claim search.state_at(search.index_of(state)) == state
+
+  row = state[0] * (search.spans[1] + 1) + state[1]
+  digit_reads_back(state[0], search.spans[0] + 1, state[1], search.spans[1] + 1)
+  digit_reads_back(
+    row,
+    (search.spans[0] + 1) * (search.spans[1] + 1),
+    state[2],
+    search.spans[2] + 1,
+  )
+}
+
+spec fn Search.exact_state_count(self) -> Int {
+  (@spans[0] + 1) * (@spans[1] + 1) * (@spans[2] + 1)
+}
+
+proof fn digit_reads_back(high: Int, high_limit: Int, digit: Int, base: Int) {
+  require 0 <= high < high_limit, 0 <= digit < base
+  claim (high * base + digit) / base == high and (high * base + digit) % base == digit
+  claim high <= high * base and high * base + digit < high_limit * base
+  claim base <= high_limit * base and high_limit <= high_limit * base
+}
+
+proof fn least_is_a_bound(search: Search, hour: Int, state: State, lineup: Lineup, limit: Int) {
+  require lineup < limit <= lineup_count
+  decreases limit
+  claim if search.least_with(hour, state, lineup) is some(fuel) {
+    search.least_below(hour, state, limit) is some(least) and least <= fuel
+  }
+
+  if lineup < limit - 1 { least_is_a_bound(search, hour, state, lineup, limit - 1) }
+}
+
+spec fn suits_hour(rules: Rules, hour: Int, lineup: Lineup, machine: Machine) -> Bool {
+  limits = rules.machines[machine]
+  if has(lineup, machine) { not is_serviced(limits, hour) } else { not is_still_owed(limits, hour) }
+}
+
+spec fn Stage.models(self, rules: Rules, table: FuelTable, hour: Int) -> Bool {
+  0 <= hour < table.hours.size
+    and (every machine in 0..machine_count {
+      has(@may_start, machine) == has_room(rules.machines[machine], hour)
+    })
+    and every lineup in 0..lineup_count {
+      prices(@fuel[lineup], rules, table.hours[hour][lineup], hour, lineup)
+    }
+}
+
+spec fn prices(fuel: Litres?, rules: Rules, burn: Burn, hour: Int, lineup: Lineup) -> Bool {
+  is_allowed = covers(rules, hour, lineup)
+    and suits_hour(rules, hour, lineup, 0)
+    and suits_hour(rules, hour, lineup, 1)
+    and suits_hour(rules, hour, lineup, 2)
+  if fuel is some(litres) {
+    is_allowed and litres.units == burn.running.units + burn.boiler.units
+  } else {
+    not is_allowed
+  }
+}
+
+spec fn Search.models(self, rules: Rules, table: FuelTable) -> Bool {
+  @stages.size == rules.needs.size
+    and @has_spans_of(rules)
+    and (every hour in 0..@stages.size { @stages[hour].models(rules, table, hour) })
+    and every before in 0..lineup_count {
+      every after in 0..lineup_count {
+        @starting[before][after].units == start_fuel(table, before, after)
+      }
+    }
+}
+
+spec fn Search.has_spans_of(self, rules: Rules) -> Bool {
+  every machine in 0..machine_count {
+    @spans[machine] == min(rules.machines[machine].min_hours, max(rules.needs.size, 1))
+  }
+}
+
+// The state that these hours of a schedule lead to.
+spec fn Search.reached(self, rules: Rules, done: [Lineup]) -> State {
+  claim @fits(result)
+
+  last = done.last() else return initial_state(rules.initial_lineup())
+  @state_after(@reached(rules, done[..done.size - 1]), last)
+}
+
+spec fn is_sound_until(rules: Rules, schedule: [Lineup], hours: Int) -> Bool {
+  every hour in 0..hours {
+    every machine in 0..machine_count { treats_well(rules, schedule, machine, hour) }
+  }
+}
+
+// A machine's part of the state counts down from its latest start.
+proof fn state_counts_down(
+  search: Search,
+  rules: Rules,
+  schedule: [Lineup],
+  machine: Machine,
+  hour: Int,
+) {
+  require search.has_spans_of(rules), 0 <= hour <= schedule.size
+  require is_sound_until(rules, schedule, hour)
+  decreases hour
+
+  spec held = search.reached(rules, schedule[..hour])[machine]
+  spec span = search.spans[machine]
+  claim (held > 0) == runs(rules, schedule, machine, hour - 1)
+  claim every start in 0..hour {
+    if starts(rules, schedule, machine, start) { start + span - hour < max(held, 1) }
+  }
+
+  claim if held > 1 {
+    hour + held > span and starts(rules, schedule, machine, hour + held - 1 - span)
+  }
+
+  if hour > 0 {
+    state_counts_down(search, rules, schedule, machine, hour - 1)
+    prove treats_well(rules, schedule, machine, hour - 1)
+    prove schedule[..hour][..hour - 1] == schedule[..hour - 1]
+  }
+}
+
+proof fn change_is_the_rule(
+  search: Search,
+  rules: Rules,
+  schedule: [Lineup],
+  machine: Machine,
+  hour: Int,
+) {
+  require search.has_spans_of(rules), 0 <= hour < schedule.size, schedule.size == rules.needs.size
+  require is_sound_until(rules, schedule, hour)
+
+  spec held = search.reached(rules, schedule[..hour])[machine]
+  claim (held > 0) == runs(rules, schedule, machine, hour - 1)
+  claim (held > 1) == started_lately(rules, schedule, machine, hour)
+
+  state_counts_down(search, rules, schedule, machine, hour)
+}
+
+spec fn is_valid_in(rules: Rules, schedule: [Lineup], hour: Int) -> Bool {
+  0 <= hour < schedule.size
+    and covers(rules, hour, schedule[hour])
+    and treats_well(rules, schedule, 0, hour)
+    and treats_well(rules, schedule, 1, hour)
+    and treats_well(rules, schedule, 2, hour)
+}
+
+// After a sound beginning, the search allows a step exactly if the rules do, and at its true cost.
+proof fn step_is_the_rule(
+  search: Search,
+  rules: Rules,
+  table: FuelTable,
+  schedule: [Lineup],
+  hour: Int,
+) {
+  require search.models(rules, table), 0 <= hour < schedule.size, schedule.size == rules.needs.size
+  require is_sound_until(rules, schedule, hour)
+
+  spec step = search.step(hour, search.reached(rules, schedule[..hour]), schedule[hour])
+  claim (step is not none) == is_valid_in(rules, schedule, hour)
+  claim if step is some(fuel) {
+    fuel == hour_fuel(table, rules.initial_lineup(), schedule, hour)
+  }
+
+  claim search.reached(rules, schedule[..hour + 1])
+    == search.state_after(search.reached(rules, schedule[..hour]), schedule[hour])
+
+  change_is_the_rule(search, rules, schedule, 0, hour)
+  change_is_the_rule(search, rules, schedule, 1, hour)
+  change_is_the_rule(search, rules, schedule, 2, hour)
+  prove search.stages[hour].models(rules, table, hour)
+  prove prices(
+    search.stages[hour].fuel[schedule[hour]],
+    rules,
+    table.hours[hour][schedule[hour]],
+    hour,
+    schedule[hour],
+  )
+  prove running_in(search.reached(rules, schedule[..hour]))
+    == if hour == 0 { rules.initial_lineup() } else { schedule[hour - 1] }
+  prove schedule[..hour + 1][..hour] == schedule[..hour]
+}
+
+proof fn none_burns_less(
+  search: Search,
+  rules: Rules,
+  table: FuelTable,
+  rival: [Lineup],
+  hour: Int,
+) {
+  require search.models(rules, table), is_valid(rules, rival), 0 <= hour <= rival.size
+  decreases rival.size - hour
+
+  spec initial = rules.initial_lineup()
+  claim search.least(hour, search.reached(rules, rival[..hour])) is some(least)
+    and fuel_until(table, initial, rival, hour) + least <= fuel_of(table, initial, rival)
+
+  if hour < rival.size {
+    none_burns_less(search, rules, table, rival, hour + 1)
+    step_is_the_rule(search, rules, table, rival, hour)
+    least_is_a_bound(search, hour, search.reached(rules, rival[..hour]), rival[hour], lineup_count)
+  }
+}
+
+spec fn Search.takes_best_steps(self, rules: Rules, schedule: [Lineup]) -> Bool {
+  every hour in 0..schedule.size {
+    @is_best(hour, @reached(rules, schedule[..hour]), schedule[hour])
+  }
+}
+
+proof fn best_steps_are_best(
+  search: Search,
+  rules: Rules,
+  table: FuelTable,
+  schedule: [Lineup],
+  hour: Int,
+) {
+  require search.models(rules, table), schedule.size == rules.needs.size, 0 <= hour <= schedule.size
+  require search.takes_best_steps(rules, schedule)
+  decreases hour
+  claim is_sound_until(rules, schedule, hour)
+  claim every done in 0..hour { covers(rules, done, schedule[done]) }
+  claim search.least(hour, search.reached(rules, schedule[..hour])) is some(rest)
+    and search.least(0, search.reached(rules, [])) is some(whole)
+    and fuel_until(table, rules.initial_lineup(), schedule, hour) + rest == whole
+
+  if hour > 0 {
+    best_steps_are_best(search, rules, table, schedule, hour - 1)
+    step_is_the_rule(search, rules, table, schedule, hour - 1)
+    prove search.is_best(hour - 1, search.reached(rules, schedule[..hour - 1]), schedule[hour - 1])
+  } else if schedule.size > 0 {
+    prove search.is_best(0, search.reached(rules, schedule[..0]), schedule[0])
+  }
+}
+
+proof fn start_is_no_dead_end(search: Search, rules: Rules, table: FuelTable, flat_out: [Lineup]) {
+  require search.models(rules, table), flat_out.size == rules.needs.size
+  require every hour in 0..flat_out.size { is_flat_out(rules, hour, flat_out[hour]) }
+  claim search.least(0, search.reached(rules, [])) is not none
+
+  flat_out_is_valid(rules, flat_out)
+  none_burns_less(search, rules, table, flat_out, 0)
+}
