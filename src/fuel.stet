@@ -86,6 +86,7 @@ pub fn FuelTable.usage(self, initial: Lineup, schedule: [Lineup]) -> Usage {
 
   var sum = Usage {}, before = initial
   for hour, lineup in schedule {
+    // The sum so far is the fuel of the hours that are done.
     invariant sum.exact_total() == fuel_until(self, initial, schedule, hour)
     invariant before == if hour == 0 { initial } else { schedule[hour - 1] }
 

@@ -81,9 +81,6 @@ pub fn Rules.flat_out(self) -> List<Lineup> {
 
   var schedule = List<Lineup>()
   for hour in 0..@hour_count() {
-    invariant schedule.size == hour
-    invariant every done in 0..hour { is_flat_out(self, done, schedule[done]) }
-
     before = @lineup_before(schedule, hour)
     schedule.push(lineup_where(machine => @machines[machine].may_run(hour, has(before, machine))))
   }
@@ -140,7 +137,6 @@ pub fn Rules.first_breach(self, schedule: [Lineup]) -> Breach? {
 
   flat_out = @flat_out()
   for hour, lineup in schedule {
-    invariant every done in 0..hour { covers(self, done, schedule[done]) }
     invariant every done in 0..hour {
       every machine in 0..machine_count { treats_well(self, schedule, machine, done) }
     }

@@ -154,8 +154,8 @@ fn Search.choices(self) -> List<List<u8>> {
   var choices = List.filled(@stages.size, List<u8>())
   var later = List.filled<Litres?>(@state_count(), Litres.units(0))
   for hour in reverse 0..@stages.size {
-    invariant choices.size == @stages.size and @has_least(hour, later)
-    invariant every done in hour..choices.size { @has_best(done, choices[done]) }
+    // `later` has each state's least fuel for the hours that are done.
+    invariant @has_least(hour, later)
 
     var lineups = List.filled(later.size, dead_end), fuel = List.filled<Litres?>(later.size, none)
     for index in 0..later.size {
@@ -163,8 +163,6 @@ fn Search.choices(self) -> List<List<u8>> {
         same_fuel(fuel[done], @least(hour, @state_at(done)))
           and @is_best(hour, @state_at(done), lineups[done])
       }
-
-      invariant every left in index..later.size { fuel[left] is none and lineups[left] == dead_end }
 
       best = @best_choice(hour, @state_at(index), later) else continue
       lineups[index] = u8(best.lineup)
@@ -189,16 +187,21 @@ pub fn cheapest(rules: Rules, table: FuelTable) -> List<Lineup> {
   }
 
   search = Search.of(rules, table)
+
+  // Running flat out is valid, so there's a way to the end from the first state.
   proof start_is_no_dead_end(search, rules, table, rules.flat_out())
 
   var schedule = List<Lineup>(), state = initial_state(rules.initial_lineup())
   for hour, lineups in search.choices() {
     invariant schedule.size == hour and state == search.reached(rules, schedule)
-    invariant search.takes_best_steps(rules, schedule)
+
+    // A best step never leads to a dead end.
     invariant search.least(hour, state) is not none
 
     prove search.has_best(hour, lineups)
     proof index_leads_back(search, state)
+
+    // So the panic below can't happen.
     prove lineups[search.index_of(state)] != dead_end
 
     lineup = Lineup.of(lineups[search.index_of(state)])

@@ -64,26 +64,10 @@ proof fn index_leads_back(search: Search, state: State) {
   require search.fits(state), search.exact_state_count() <= Int.max_value()
   claim 0 <= search.index_of(state) < search.exact_state_count()
   claim search.state_at(search.index_of(state)) == state
-
-  row = state[0] * (search.spans[1] + 1) + state[1]
-  digit_reads_back(state[0], search.spans[0] + 1, state[1], search.spans[1] + 1)
-  digit_reads_back(
-    row,
-    (search.spans[0] + 1) * (search.spans[1] + 1),
-    state[2],
-    search.spans[2] + 1,
-  )
 }
 
 spec fn Search.exact_state_count(self) -> Int {
   (@spans[0] + 1) * (@spans[1] + 1) * (@spans[2] + 1)
-}
-
-proof fn digit_reads_back(high: Int, high_limit: Int, digit: Int, base: Int) {
-  require 0 <= high < high_limit, 0 <= digit < base
-  claim (high * base + digit) / base == high and (high * base + digit) % base == digit
-  claim high <= high * base and high * base + digit < high_limit * base
-  claim base <= high_limit * base and high_limit <= high_limit * base
 }
 
 proof fn least_is_a_bound(search: Search, hour: Int, state: State, lineup: Lineup, limit: Int) {
@@ -179,8 +163,6 @@ proof fn state_counts_down(
 
   if hour > 0 {
     state_counts_down(search, rules, schedule, machine, hour - 1)
-    prove treats_well(rules, schedule, machine, hour - 1)
-    prove schedule[..hour][..hour - 1] == schedule[..hour - 1]
   }
 }
 
@@ -232,17 +214,6 @@ proof fn step_is_the_rule(
   change_is_the_rule(search, rules, schedule, 0, hour)
   change_is_the_rule(search, rules, schedule, 1, hour)
   change_is_the_rule(search, rules, schedule, 2, hour)
-  prove search.stages[hour].models(rules, table, hour)
-  prove prices(
-    search.stages[hour].fuel[schedule[hour]],
-    rules,
-    table.hours[hour][schedule[hour]],
-    hour,
-    schedule[hour],
-  )
-  prove running_in(search.reached(rules, schedule[..hour]))
-    == if hour == 0 { rules.initial_lineup() } else { schedule[hour - 1] }
-  prove schedule[..hour + 1][..hour] == schedule[..hour]
 }
 
 proof fn none_burns_less(
@@ -291,9 +262,6 @@ proof fn best_steps_are_best(
   if hour > 0 {
     best_steps_are_best(search, rules, table, schedule, hour - 1)
     step_is_the_rule(search, rules, table, schedule, hour - 1)
-    prove search.is_best(hour - 1, search.reached(rules, schedule[..hour - 1]), schedule[hour - 1])
-  } else if schedule.size > 0 {
-    prove search.is_best(0, search.reached(rules, schedule[..0]), schedule[0])
   }
 }
 

@@ -100,9 +100,12 @@ pub proof fn no_shortfall_is_avoidable(rules: Rules, valid: [Lineup], rival: [Li
   require is_valid(rules, valid), keeps_machine_rules(rules, rival), hour < valid.size
   claim power_of(rules, valid[hour]) >= min(rules.needs[hour].units, power_of(rules, rival[hour]))
 
-  only_available_machines_run(rules, rival, 0, hour)
-  only_available_machines_run(rules, rival, 1, hour)
-  only_available_machines_run(rules, rival, 2, hour)
+  // The rival has no more than the available power, because it only runs available machines.
+  prove every machine in 0..machine_count {
+    if runs(rules, rival, machine, hour) { is_available(rules.machines[machine], hour) }
+  } by {
+    only_available_machines_run(rules, rival, machine, hour)
+  }
 }
 
 proof fn only_available_machines_run(
@@ -133,9 +136,6 @@ pub proof fn no_run_is_cut_short(
   require start <= hour < start + rules.machines[machine].min_hours
   claim not is_serviced(rules.machines[machine], hour)
   claim if hour < schedule.size { has(schedule[hour], machine) }
-
-  prove treats_well(rules, schedule, machine, start)
-  prove if hour < schedule.size { treats_well(rules, schedule, machine, hour) }
 }
 
 // So the rules never ask for the impossible: running flat out always keeps them.
@@ -157,33 +157,10 @@ proof fn flat_out_treats_well(rules: Rules, schedule: [Lineup], machine: Machine
   claim treats_well(rules, schedule, machine, hour)
 
   limits = rules.machines[machine]
-  prove every at in -1..schedule.size {
-    runs(rules, schedule, machine, at) == is_available(limits, at)
-  }
 
-  prove limits.can_finish_run()
-  owed_hours_are_available(limits, hour)
   prove every start in 0..hour {
     if starts(rules, schedule, machine, start) and hour < start + limits.min_hours {
       is_available(limits, hour)
     }
-  } by {
-    stays_available(limits, start, hour)
   }
-}
-
-proof fn owed_hours_are_available(limits: Limits, hour: Int) {
-  require limits.can_finish_run()
-  decreases hour + 1
-  claim if is_still_owed(limits, hour) { is_available(limits, hour) }
-
-  if hour >= 0 { owed_hours_are_available(limits, hour - 1) }
-}
-
-proof fn stays_available(limits: Limits, start: Int, hour: Int) {
-  require 0 <= start <= hour < start + limits.min_hours, has_room(limits, start)
-  decreases hour - start
-  claim is_available(limits, hour)
-
-  if hour > start { stays_available(limits, start, hour - 1) }
 }
