@@ -1,8 +1,7 @@
 // What a schedule burns. The old and the new schedule are both counted here, so that their totals
 // can be compared.
-import arrays
 import ./forecast { Demand, Forecast }
-import ./lineup { Lineup, Machine, has, lineup_count, machine_count }
+import ./lineup { Lineup, Machine, has, lineup_count, machine_count, per_lineup, per_machine }
 import ./old_module { OldModule, Plant }
 import ./station { BoilerRate, Station }
 import ./units { Fuel, Kw, Litres }
@@ -54,8 +53,8 @@ pub fn FuelTable.of(station: Station, forecast: Forecast) -> FuelTable {
   plant = Plant.of(station)
   rate = station.boiler_litres_per_kwh
   FuelTable {
-    hours: forecast.map(demand => arrays.filled_by(lineup => burn(plant, rate, demand, lineup))),
-    start_litres: arrays.map(station.generators, generator => generator.start_litres),
+    hours: forecast.map(demand => per_lineup(lineup => burn(plant, rate, demand, lineup))),
+    start_litres: per_machine(machine => station.generators[machine].start_litres),
   }
 }
 

@@ -1,17 +1,18 @@
 // Stations and forecasts that several modules' tests share.
-import arrays
 import time
 import ./forecast { Demand, Forecast }
 import ./station { Generator, Maintenance, Rating, Station }
 import ./units { ClockHour, Kw, Litres, Power }
+
+pub inline fn curve<T>(at: fn(Int) -> T) -> [T; 5] { [at(0), at(1), at(2), at(3), at(4)] }
 
 // It burns 2 litres an hour and 0.2 for each kWh, and gives as much heat as power.
 fn plain_generator(name: Str, rating_kw: Rating) -> Generator {
   Generator {
     name,
     rating_kw,
-    litres_per_hour: arrays.filled_by(point => Litres.units(200 + rating_kw.units * point / 2)),
-    heat_kw: arrays.filled_by(point => Kw.units(rating_kw.units * point / 4)),
+    litres_per_hour: curve(point => Litres.units(200 + rating_kw.units * point / 2)),
+    heat_kw: curve(point => Kw.units(rating_kw.units * point / 4)),
     start_litres: 5,
     min_run_hours: 1,
     running_for_hours: none,

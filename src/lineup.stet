@@ -18,6 +18,14 @@ pub inline fn lineup_where(is_in: fn(Machine) -> Bool) -> Lineup {
   (if is_in(0) { 1 } else { 0 }) + (if is_in(1) { 2 } else { 0 }) + (if is_in(2) { 4 } else { 0 })
 }
 
+pub inline fn per_machine<T>(item: fn(Machine) -> T) -> [T; machine_count] {
+  [item(0), item(1), item(2)]
+}
+
+pub inline fn per_lineup<T>(item: fn(Lineup) -> T) -> [T; lineup_count] {
+  [item(0), item(1), item(2), item(3), item(4), item(5), item(6), item(7)]
+}
+
 test "a lineup is exactly its machines" {
   lineup = each(0..lineup_count)
   expect lineup_where(machine => has(lineup, machine)) == lineup

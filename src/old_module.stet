@@ -1,7 +1,6 @@
 // The old C module in legacy/, which old_module.c connects to this port.
-import arrays
-import ./lineup { Lineup, machine_count }
-import ./station { Rating, Station }
+import ./lineup { Lineup, machine_count, per_machine }
+import ./station { Generator, Rating, Station }
 import ./units { Fuel, Kw, Litres, Power }
 
 pub data DataSheet { rating: Rating, fuel: [Fuel; 5], heat: [Power; 5] }
@@ -17,12 +16,15 @@ pub port OldModule {
   next_lineup(plant: Plant, running: Lineup, locked_out: Lineup, load: Power) readonly -> Lineup
 }
 
-pub fn Plant.of(station: Station) -> Plant {
-  machines = arrays.map(station.generators, generator => DataSheet {
+fn DataSheet.of(generator: Generator) -> DataSheet {
+  DataSheet {
     rating: generator.rating_kw,
     fuel: generator.litres_per_hour,
     heat: generator.heat_kw,
-  })
+  }
+}
 
+pub fn Plant.of(station: Station) -> Plant {
+  machines = per_machine(machine => DataSheet.of(station.generators[machine]))
   Plant { machines, reserve: station.reserve_kw }
 }

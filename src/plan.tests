@@ -1,7 +1,7 @@
-import arrays
 import random
 import ./forecast { Demand, Forecast }
-import ./helpers { clock, forecast_of, maintenance, plain_station }
+import ./helpers { clock, curve, forecast_of, maintenance, plain_station }
+import ./lineup { per_machine }
 import ./rules { Conflict }
 import ./station { Generator, Station }
 import ./units { Kw, Litres }
@@ -127,7 +127,7 @@ const every_schedule: List<[Lineup; 4]> =
 // The schedules that the machines can do, and that no other of those betters in any hour's cover.
 fn World.valid_schedules(self) -> List<[Lineup; 4]> {
   possible = every_schedule.filter(schedule => every number in 0..3 {
-    @machines[number].can_do(arrays.map(schedule, lineup => is_on(lineup, number)))
+    @machines[number].can_do(schedule.map(lineup => is_on(lineup, number)))
   })
 
   least =
@@ -138,15 +138,13 @@ fn World.valid_schedules(self) -> List<[Lineup; 4]> {
 }
 
 fn World.station(self) -> Station {
-  generators: [Generator; 3] = arrays.filled_by(number => {
+  generators: [Generator; 3] = per_machine(number => {
     machine = @machines[number]
     Generator {
       name: "{number}",
       rating_kw: Kw.units(100 * machine.rating()),
-      litres_per_hour: arrays.filled_by(
-        at => Litres.units(100 * (machine.idle + at * machine.slope))
-      ),
-      heat_kw: arrays.filled_by(at => Kw.units(100 * at * machine.heat_slope)),
+      litres_per_hour: curve(at => Litres.units(100 * (machine.idle + at * machine.slope))),
+      heat_kw: curve(at => Kw.units(100 * at * machine.heat_slope)),
       start_litres: Litres.units(100 * machine.start),
       min_run_hours: machine.minimum(),
       running_for_hours: machine.running_for,
@@ -191,6 +189,14 @@ test "the plan is the best of every schedule in a small world" (
   expect_best_plan(world, previous)
 }
 
+fn draw_hour(edit rng: random.Rng) -> SmallHour {
+  SmallHour { load: rng.below(5), heat: rng.below(5) }
+}
+
+fn draw_job(edit rng: random.Rng) -> (Small, Bool)? {
+  if rng.below(4) == 0 { (rng.below(5), rng.below(2) == 0) } else { none }
+}
+
 fn draw_machine(edit rng: random.Rng) -> SmallMachine {
   SmallMachine {
     size: rng.below(5),
@@ -200,9 +206,7 @@ fn draw_machine(edit rng: random.Rng) -> SmallMachine {
     start: rng.below(5),
     extra_hours: rng.below(5),
     running_for: if rng.below(3) == 0 { rng.below(5) } else { none },
-    jobs: arrays.filled_by(_ => {
-      if rng.below(4) == 0 { (rng.below(5), rng.below(2) == 0) } else { none }
-    }),
+    jobs: [draw_job(edit rng), draw_job(edit rng)],
   }
 }
 
@@ -213,8 +217,8 @@ test "the plan is the best in 300 evenly drawn worlds" {
   var rng = random.new(1)
   for _ in 0..300 {
     world = World {
-      machines: arrays.filled_by(_ => draw_machine(edit rng)),
-      hours: arrays.filled_by(_ => SmallHour { load: rng.below(5), heat: rng.below(5) }),
+      machines: per_machine(_ => draw_machine(edit rng)),
+      hours: [draw_hour(edit rng), draw_hour(edit rng), draw_hour(edit rng), draw_hour(edit rng)],
       reserve: rng.below(3),
     }
 

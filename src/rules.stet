@@ -1,7 +1,6 @@
 // What makes a schedule valid. A schedule is a list with a lineup for each hour of the forecast.
-import arrays
 import ./forecast { Forecast }
-import ./lineup { Lineup, Machine, has, lineup_where, machine_count }
+import ./lineup { Lineup, Machine, has, lineup_where, machine_count, per_machine }
 import ./machine { Limits }
 import ./station { Name, Station }
 import ./units { Kw }
@@ -30,7 +29,7 @@ pub fn Rules.of(station: Station, forecast: Forecast) -> Rules {
     }
   }
 
-  machines = arrays.map(station.generators, generator => Limits.of(generator, forecast[0].time))
+  machines = per_machine(machine => Limits.of(station.generators[machine], forecast[0].time))
   for machine, limits in machines {
     if not limits.can_finish_run() { fail Conflict { name: station.generators[machine].name } }
   }

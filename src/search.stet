@@ -5,9 +5,10 @@
 // every hour. Then it follows those choices forward from the state that the station is in.
 part search_proof
 
-import arrays
 import ./fuel { Burn, FuelTable, fuel_of, fuel_until, hour_fuel, start_fuel }
-import ./lineup { Lineup, Machine, has, lineup_count, lineup_where, machine_count }
+import ./lineup {
+  Lineup, Machine, has, lineup_count, lineup_where, machine_count, per_lineup, per_machine,
+}
 import ./rules { Rules, is_flat_out }
 import ./station { MinHours }
 import ./units { Litres }
@@ -53,7 +54,7 @@ fn Stage.of(rules: Rules, table: FuelTable, hour: Int, flat_out: Lineup) -> Stag
   claim result.models(rules, table, hour)
 
   Stage {
-    fuel: arrays.filled_by(lineup => {
+    fuel: per_lineup(lineup => {
       burn = table.hours[hour][lineup]
       is_allowed = rules.shortfall(hour, lineup) <= rules.shortfall(hour, flat_out)
         and every machine in 0..machine_count { fits_hour(rules, hour, lineup, machine) }
@@ -67,10 +68,11 @@ fn Search.of(rules: Rules, table: FuelTable) -> Search {
   claim result.models(rules, table)
 
   flat_out = rules.flat_out()
+  longest_span = max(rules.hour_count(), 1)
   Search {
     stages: List.filled_by(flat_out.size, hour => Stage.of(rules, table, hour, flat_out[hour])),
-    starting: arrays.filled_by(before => arrays.filled_by(after => table.starting(before, after))),
-    spans: arrays.map(rules.machines, limits => min(limits.min_hours, max(rules.hour_count(), 1))),
+    starting: per_lineup(before => per_lineup(after => table.starting(before, after))),
+    spans: per_machine(machine => min(rules.machines[machine].min_hours, longest_span)),
   }
 }
 
@@ -87,13 +89,13 @@ fn Search.state_at(self, index: Int) -> State {
 
 // A run that began before the forecast is held to its minimum by the stages, and not by the state.
 fn initial_state(running: Lineup) -> State {
-  arrays.filled_by(machine => if has(running, machine) { 1 } else { 0 })
+  per_machine(machine => if has(running, machine) { 1 } else { 0 })
 }
 
 fn running_in(state: State) -> Lineup { lineup_where(machine => state[machine] > 0) }
 
 fn Search.state_after(self, state: State, lineup: Lineup) -> State {
-  arrays.filled_by(machine => {
+  per_machine(machine => {
     if not has(lineup, machine) {
       0
     } else if state[machine] == 0 {
