@@ -17,3 +17,23 @@
 4. No machine stops before its minimum running time, even one that was running before the forecast.
 5. I never burn more than a valid old schedule would, and I'm never handed an invalid one.
 6. Both fuel totals are counted the same way: running fuel, starting fuel and the boiler.
+
+## Other rules
+- On a tie, the old schedule is kept. The search is exact, so a valid old one never burns less.
+- A run may go on past the end of the forecast, and its fuel there isn't counted. Maintenance after
+  the end still rules out a start that's too near it.
+- A stopped machine may start again in the next hour, and there's no minimum load.
+- Running machines share the load in proportion to their ratings. Load above their total is shed,
+  and burns no fuel.
+- A shortfall comes out of the reserve first, and the report says how much load is left to shed.
+- The boiler can make up any amount of heat, and costs nothing to start. Spare heat isn't stored.
+- Each machine's fuel and the boiler's are rounded to 0.01 L in each hour, so the hours add up to
+  the total.
+- The old module runs the smallest set of machines that covers the load and the reserve, and steps
+  down only when they're within 90% of a smaller set's rating. It leaves out a machine that's in
+  maintenance in that hour, and knows nothing of minimum times.
+- Times are whole hours of station time, such as `2027-06-21 18:00`, with no clock changes.
+- Power has at most one decimal place, fuel two and the boiler's rate three. Power and fuel go from
+  0 to 100,000, which keeps the C arithmetic from overflowing, and the boiler's rate up to 100.
+- An unknown field in the station file is refused, and so are two generators with one name. Extra
+  columns in the forecast are ignored.

@@ -18,7 +18,8 @@ pub data Conflict { name: Name }
 
 pub Conflict is Shown {
   fn text(self) -> Text {
-    "{@name} is running, and its maintenance begins before its minimum time is up"
+    problem = "{@name} is running, and its maintenance begins before its minimum time is up"
+    "{problem}. Move the maintenance, or lower its min_run_hours"
   }
 }
 

@@ -1,0 +1,75 @@
+#!/usr/bin/env python3
+"""Runs the built program on a year's forecast with day-long minimum times, and checks the rules
+against what it prints."""
+import json
+import os
+import random
+import subprocess
+from datetime import datetime, timedelta
+from decimal import Decimal
+from itertools import groupby
+
+HOURS, MINIMUM, RESERVE = 8760, 24, 10
+RATINGS = {"A": 60, "B": 100, "C": 160}
+random.seed(1)
+
+
+def clock(hour):
+    return f"{datetime(2027, 1, 1) + timedelta(hours=hour):%Y-%m-%d %H:%M}"
+
+
+loads = [random.randint(30, 230) for _ in range(HOURS)]
+# The jobs are far enough apart that each machine can run in every hour outside its own.
+jobs = {
+    name: [range(start, start + 8) for start in range(100 + 4 * number, HOURS, 500)]
+    for number, name in enumerate(RATINGS)
+}
+generators = [
+    {
+        "name": name,
+        "rating_kw": rating,
+        "litres_per_hour": [rating * share / 100 for share in (4, 9, 15, 21, 28)],
+        "heat_kw": [rating * share / 10 for share in (1, 3, 5, 7, 10)],
+        "start_litres": 3,
+        "min_run_hours": MINIMUM,
+        "maintenance": [{"from": clock(job.start), "until": clock(job.stop)} for job in jobs[name]],
+    }
+    for name, rating in RATINGS.items()
+]
+with open("station.json", "w") as file:
+    json.dump({"reserve_kw": RESERVE, "boiler_litres_per_kwh": 0.1, "generators": generators}, file)
+with open("forecast.csv", "w") as file:
+    file.write("time,load_kw,heat_kw\n")
+    file.writelines(f"{clock(hour)},{load},90\n" for hour, load in enumerate(loads))
+
+command = [os.environ["PROGRAM"], "station.json", "forecast.csv"]
+result = subprocess.run(command, capture_output=True, text=True, timeout=120)
+assert result.returncode == 1, result.stderr
+hourly, totals, _, shortfalls = result.stdout.split("\n\n")
+rows = [line.split() for line in hourly.splitlines()[1:]]
+assert [" ".join(row[:2]) for row in rows] == [clock(hour) for hour in range(HOURS)]
+
+running, available = [0] * HOURS, [0] * HOURS
+for column, (name, rating) in enumerate(RATINGS.items(), start=3):
+    is_on = [row[column] in ("START", "run") for row in rows]
+    serviced = {hour for job in jobs[name] for hour in job}
+    for hour in range(HOURS):
+        assert not (is_on[hour] and hour in serviced), (name, hour)
+        running[hour] += rating * is_on[hour]
+        available[hour] += rating * (hour not in serviced)
+
+    # The last stretch may go on past the forecast.
+    stretches = [(on, len(list(hours))) for on, hours in groupby(is_on)][:-1]
+    assert all(length >= MINIMUM for on, length in stretches if on), name
+
+expected = []
+for hour, load in enumerate(loads):
+    missing = load + RESERVE - running[hour]
+    assert rows[hour][6] == (f"{missing}.0" if missing > 0 else "-"), hour
+    if missing > 0:
+        assert running[hour] == available[hour], hour
+        expected.append(f"{clock(hour)}  {missing}.0 kW short")
+assert [line.split(",")[0] for line in shortfalls.splitlines()[1:]] == expected
+
+total = Decimal(totals.splitlines()[1].split()[-1])
+assert total == sum(Decimal(row[7]) + Decimal(row[8]) for row in rows)
