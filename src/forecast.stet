@@ -5,7 +5,9 @@ import ./units { ClockHour, Power }
 pub data Demand { time: ClockHour, load_kw: Power, heat_kw: Power }
 Demand is csv.Csv
 
-pub type Forecast = List<Demand> where it.size > 0
+// Maintenance is placed by counting rows from the first, so each row has to be the next hour.
+pub type Forecast = List<Demand>
+  where it.size > 0 and every row, demand in it { demand.time.hours_after(it[0].time) == row }
 
 pub type BadForecast = empty | out_of_step(time: ClockHour, previous: ClockHour)
 

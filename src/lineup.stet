@@ -14,6 +14,11 @@ pub table has(lineup: Lineup, machine: Machine) -> Bool {
   _                | _ => false
 }
 
+// The code and the claims both rely on `has`, so it's held to what legacy/genset.h says.
+claim every lineup: Lineup {
+  every machine: Machine { has(lineup, machine) == (((lineup >> machine) & 1) == 1) }
+}
+
 pub inline fn lineup_where(is_in: fn(Machine) -> Bool) -> Lineup {
   (if is_in(0) { 1 } else { 0 }) + (if is_in(1) { 2 } else { 0 }) + (if is_in(2) { 4 } else { 0 })
 }

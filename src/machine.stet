@@ -1,5 +1,6 @@
 // When one machine may run. Hours are counted from the first of the forecast, which is hour 0.
 import ./station { Generator, HoursRun, MinHours, Rating }
+import ./station_rules { are_limits_of, is_trapped }
 import ./units { ClockHour }
 
 pub data Window { from: Int, until: Int } where from < until
@@ -12,6 +13,9 @@ pub data Limits {
 }
 
 pub fn Limits.of(generator: Generator, first_hour: ClockHour) -> Limits {
+  claim are_limits_of(result, generator, first_hour)
+  claim result.can_finish_run() == not is_trapped(generator, first_hour)
+
   Limits {
     rating: generator.rating_kw,
     min_hours: generator.min_run_hours,

@@ -3,6 +3,7 @@ import ./forecast { Forecast }
 import ./lineup { Lineup, Machine, has, lineup_where, machine_count, per_machine }
 import ./machine { Limits }
 import ./station { Name, Station }
+import ./station_rules { are_rules_of, is_impossible, is_trapped }
 import ./units { Kw }
 import ./validity {
   covers, is_available, is_still_owed, is_valid, power_of, started_lately, starts, treats_well,
@@ -24,9 +25,11 @@ pub Conflict is Shown {
 }
 
 pub fn Rules.of(station: Station, forecast: Forecast) -> Rules {
-  claim if succeeds {
-    result.needs.size == forecast.size and every hour, demand in forecast {
-      result.needs[hour] == demand.load_kw + station.reserve_kw
+  claim if succeeds { are_rules_of(result, station, forecast) }
+  claim fails == is_impossible(station, forecast)
+  claim if fails Conflict(conflict) {
+    any generator in station.generators {
+      generator.name == conflict.name and is_trapped(generator, forecast[0].time)
     }
   }
 

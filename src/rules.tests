@@ -59,3 +59,11 @@ test "maintenance inside the minimum time of a running machine is refused" {
   station.generators[1].maintenance = [maintenance(2, 9)]
   expect Rules.of(station, forecast_of([50])) fails Conflict { name: "B" }
 }
+
+test "maintenance that begins just as the minimum time ends, or is over, is no conflict" {
+  var station = plain_station()
+  station.generators[1].min_run_hours = 4
+  station.generators[1].running_for_hours = 1
+  station.generators[1].maintenance = [maintenance(3, 9), maintenance(-30, 0)]
+  expect Rules.of(station, forecast_of([50; 4])).flat_out() == [7, 7, 7, 5]
+}

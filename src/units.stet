@@ -26,7 +26,12 @@ pub ClockHour is FromText {
   }
 }
 
+// Its place on one line of hours, which is how the claims compare times.
+pub spec fn ClockHour.number(self) -> Int { time.epoch_day(@date) * 24 + @hour }
+
 // The result is negative if `start` is the later one.
 pub fn ClockHour.hours_after(self, start: ClockHour) -> Int {
+  claim result == @number() - start.number()
+
   time.days_between(start.date, @date) * 24 + @hour - start.hour
 }
