@@ -2,7 +2,7 @@
 // can be compared.
 import ./forecast { Demand, Forecast }
 import ./lineup { Lineup, Machine, has, lineup_count, machine_count, per_lineup, per_machine }
-import ./old_module { OldModule, Plant }
+import ./old_module { OldModule, Plant, is_plant_of }
 import ./station { BoilerRate, Station }
 import ./units { Fuel, Kw, Litres }
 
@@ -35,8 +35,40 @@ pub spec fn fuel_of(table: FuelTable, initial: Lineup, schedule: [Lineup]) -> In
   fuel_until(table, initial, schedule, schedule.size)
 }
 
+// It's the nearest hundredth of a litre to what the missing heat takes, and a half goes up.
+spec fn makes_up_heat(boiler: Litres, demand: Kw, waste_heat: Kw, rate: BoilerRate) -> Bool {
+  if waste_heat >= demand { return boiler == 0 }
+  -50 < 100 * boiler.units - (demand.units - waste_heat.units) * rate.units <= 50
+}
+
+// The old module gave this running fuel for this station, lineup and load, and the boiler makes up
+// for the heat in that same answer.
+spec fn is_burn_of(burn: Burn, station: Station, demand: Demand, lineup: Lineup) -> Bool {
+  any OldModule.run_hour(plant, running, load) returned output {
+    is_plant_of(plant, station)
+      and running == lineup
+      and load == demand.load_kw
+      and burn.running == output.fuel
+      and makes_up_heat(burn.boiler, demand.heat_kw, output.heat, station.boiler_litres_per_kwh)
+  }
+}
+
+pub spec fn is_table_of(table: FuelTable, station: Station, forecast: Forecast) -> Bool {
+  (every machine in 0..machine_count {
+    table.start_litres[machine] == station.generators[machine].start_litres
+  })
+    and table.hours.size == forecast.size
+    and every hour in 0..forecast.size {
+      every lineup in 0..lineup_count {
+        is_burn_of(table.hours[hour][lineup], station, forecast[hour], lineup)
+      }
+    }
+}
+
 // The boiler makes up the heat that the generators don't give. Spare heat isn't stored.
 fn boiler_fuel(demand: Kw, waste_heat: Kw, rate: BoilerRate) -> Litres {
+  claim makes_up_heat(result, demand, waste_heat, rate)
+
   missing = max(demand - waste_heat, 0)
 
   // Tenths of a kWh times thousandths of a litre, rounded to hundredths of a litre.
@@ -50,6 +82,8 @@ fn burn(plant: Plant, rate: BoilerRate, demand: Demand, lineup: Lineup) -> Burn 
 
 // Asks the old module about every lineup in every hour.
 pub fn FuelTable.of(station: Station, forecast: Forecast) -> FuelTable {
+  claim is_table_of(result, station, forecast)
+
   plant = Plant.of(station)
   rate = station.boiler_litres_per_kwh
   FuelTable {

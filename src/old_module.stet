@@ -24,7 +24,17 @@ fn DataSheet.of(generator: Generator) -> DataSheet {
   }
 }
 
+pub spec fn is_plant_of(plant: Plant, station: Station) -> Bool {
+  plant.reserve == station.reserve_kw and every machine in 0..machine_count {
+    plant.machines[machine].rating == station.generators[machine].rating_kw
+      and plant.machines[machine].fuel == station.generators[machine].litres_per_hour
+      and plant.machines[machine].heat == station.generators[machine].heat_kw
+  }
+}
+
 pub fn Plant.of(station: Station) -> Plant {
+  claim is_plant_of(result, station)
+
   machines = per_machine(machine => DataSheet.of(station.generators[machine]))
   Plant { machines, reserve: station.reserve_kw }
 }
