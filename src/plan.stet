@@ -1,7 +1,7 @@
 // Chooses between the schedule that the search proposes and the old module's.
 import ./fuel { FuelTable, Usage, fuel_of }
 import ./lineup { Lineup }
-import ./rules { Breach, Rules }
+import ./rules { Breach, Rules, is_first_breach }
 import ./search
 import ./validity { is_valid }
 
@@ -41,6 +41,7 @@ pub fn Plan.of(rules: Rules, table: FuelTable, old_lineups: [Lineup]) -> Plan {
   claim result.previous.lineups == old_lineups
   claim is_counted(rules, table, result.chosen) and is_counted(rules, table, result.previous)
   claim (result.verdict is :old_is_invalid(_)) == not is_valid(rules, old_lineups)
+  claim if result.verdict is :old_is_invalid(breach) { is_first_breach(rules, old_lineups, breach) }
   claim if result.verdict is :old_is_kept { result.chosen.lineups == old_lineups }
 
   // A valid old schedule is only replaced by one that burns less.

@@ -62,3 +62,21 @@ test "a name can't send a control code to the terminal" {
   station.generators[0].name = "A\u{1b}[2J"
   expect not report_on(station, [40]).has(0x1b)
 }
+
+test "each way that the old schedule can be invalid is put in words" {
+  var station = plain_station()
+  station.generators[1].min_run_hours = 2
+  station.generators[1].maintenance = [maintenance(2, 3)]
+  forecast = forecast_of([40; 3])
+  rules = Rules.of(station, forecast)
+  table = FuelTable.of(station, forecast)
+  (old_lineups, reason): ([Lineup; 3], Str) = each(
+    ([2, 2, 2], "02:00 it runs B during its maintenance"),
+    ([1, 2, 1], "01:00 it starts B too near its maintenance"),
+    ([2, 1, 2], "01:00 it stops B before its minimum time"),
+    ([0, 2, 2], "00:00 it falls further short than it has to"),
+  )
+  plan = Plan.of(rules, table, old_lineups)
+  expect Report { station, forecast, rules, table, plan }.text()
+    .contains("The old one isn't valid: at 2027-06-21 {reason}.\n")
+}

@@ -6,7 +6,8 @@ import ./station { Name, Station }
 import ./station_rules { are_rules_of, is_impossible, is_trapped }
 import ./units { Kw }
 import ./validity {
-  covers, is_available, is_still_owed, is_valid, power_of, started_lately, starts, treats_well,
+  commits, covers, is_available, is_still_owed, is_valid, is_valid_until, power_of, started_lately,
+  starts, treats_well,
 }
 
 pub data Rules {
@@ -99,6 +100,11 @@ pub type Fault =
 
 pub data Breach { hour: Size, fault: Fault }
 
+pub spec fn is_first_breach(rules: Rules, schedule: [Lineup], breach: Breach) -> Bool {
+  commits(rules, schedule, breach.hour, breach.fault)
+    and is_valid_until(rules, schedule, breach.hour)
+}
+
 fn Rules.is_start(self, schedule: [Lineup], machine: Machine, hour: Int) -> Bool {
   require 0 <= hour < schedule.size
   claim result == starts(self, schedule, machine, hour)
@@ -120,6 +126,7 @@ fn Rules.is_in_minimum_time(self, schedule: [Lineup], machine: Machine, hour: Si
 fn Rules.machine_fault(self, schedule: [Lineup], machine: Machine, hour: Size) -> Fault? {
   require hour < schedule.size
   claim (result is none) == treats_well(self, schedule, machine, hour)
+  claim if result is some(fault) { commits(self, schedule, hour, fault) }
 
   limits = @machines[machine]
   if not has(schedule[hour], machine) {
@@ -137,6 +144,7 @@ fn Rules.machine_fault(self, schedule: [Lineup], machine: Machine, hour: Size) -
 pub fn Rules.first_breach(self, schedule: [Lineup]) -> Breach? {
   require schedule.size == @hour_count()
   claim (result is none) == is_valid(self, schedule)
+  claim if result is some(breach) { is_first_breach(self, schedule, breach) }
 
   flat_out = @flat_out()
   for hour, lineup in schedule {

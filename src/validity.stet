@@ -2,7 +2,7 @@
 // the code in rules.stet and machine.stet that it judges, and calls none of that code.
 import ./lineup { Lineup, Machine, has, machine_count }
 import ./machine { Limits }
-import ./rules { Rules, is_flat_out }
+import ./rules { Fault, Rules, is_flat_out }
 
 // An hour below 0 stands for the time before the forecast.
 pub spec fn runs(rules: Rules, schedule: [Lineup], machine: Machine, hour: Int) -> Bool {
@@ -91,6 +91,26 @@ pub spec fn covers(rules: Rules, hour: Int, lineup: Lineup) -> Bool {
 pub spec fn is_valid(rules: Rules, schedule: [Lineup]) -> Bool {
   keeps_machine_rules(rules, schedule)
     and every hour in 0..schedule.size { covers(rules, hour, schedule[hour]) }
+}
+
+// The schedule really does this in that hour.
+pub spec fn commits(rules: Rules, schedule: [Lineup], hour: Int, fault: Fault) -> Bool {
+  0 <= hour < schedule.size and match fault {
+    :runs_in_maintenance(machine) =>
+      runs(rules, schedule, machine, hour) and is_serviced(rules.machines[machine], hour)
+    :starts_too_near_maintenance(machine) =>
+      starts(rules, schedule, machine, hour) and not has_room(rules.machines[machine], hour)
+    :stops_too_soon(machine) =>
+      not runs(rules, schedule, machine, hour) and not treats_well(rules, schedule, machine, hour)
+    :avoidable_shortfall => not covers(rules, hour, schedule[hour])
+  }
+}
+
+pub spec fn is_valid_until(rules: Rules, schedule: [Lineup], hours: Int) -> Bool {
+  hours <= schedule.size and every hour in 0..hours {
+    covers(rules, hour, schedule[hour])
+      and every machine in 0..machine_count { treats_well(rules, schedule, machine, hour) }
+  }
 }
 
 // The rest of this file checks those definitions against the harm that they're there to prevent.
