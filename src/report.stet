@@ -8,7 +8,9 @@ import ./plan { Plan }
 import ./rules { Breach, Rules }
 import ./station { Station }
 import ./units { Kw }
-import ./validity { power_of }
+import ./wording {
+  are_shortfalls, cover_words, is_consistent, is_covered, is_shortfall, shortfall_words,
+}
 
 pub data Report {
   station: read Station,
@@ -18,36 +20,38 @@ pub data Report {
   plan: read Plan,
 }
 
-// What's missing from the load plus the reserve in one hour.
-pub data Shortfall { hour: Int, missing: Kw }
-
-spec fn Report.lack(self, hour: Int) -> Int {
-  need = @rules.needs.get(hour) else return 0
-  lineup = @plan.chosen.lineups.get(hour) else return 0
-  need.units - power_of(@rules, lineup)
-}
+// What's missing from the load plus the reserve in one hour, and how much of that is load.
+pub data Shortfall { hour: Int, missing: Kw, shed: Kw }
 
 pub fn Report.shortfalls(self) -> List<Shortfall> {
-  require @plan.chosen.lineups.size == @rules.needs.size
-
-  // Every hour that isn't covered is listed, with what it lacks, and no other hour is.
-  claim every hour in 0..@rules.needs.size {
-    if @lack(hour) > 0 { result.any(shortfall => shortfall.hour == hour) }
-  }
-
-  claim every shortfall in result { shortfall.missing.units == @lack(shortfall.hour) > 0 }
+  proved require is_consistent(self)
+  claim are_shortfalls(self, result)
+  claim result.is_empty() == is_covered(self)
 
   var shortfalls = List<Shortfall>()
   for hour, lineup in @plan.chosen.lineups {
+    invariant every shortfall in shortfalls {
+      shortfall.hour < hour and is_shortfall(self, shortfall)
+    }
+
     missing = @rules.shortfall(hour, lineup)
-    if missing > 0 { shortfalls.push(Shortfall { hour, missing }) }
+    if missing > 0 {
+      shortfalls.push(Shortfall { hour, missing, shed: max(missing - @station.reserve_kw, 0) })
+    }
   }
 
   shortfalls
 }
 
 pub fn Report.text(self) -> Text {
-  sections: List<Text> = [@hourly_table(), @totals_table(), @verdict_line(), @shortfall_lines()]
+  proved require is_consistent(self)
+
+  sections: List<Text> = [
+    @hourly_table(),
+    @totals_table(),
+    @verdict_line(),
+    @shortfall_lines(@shortfalls()),
+  ]
   sections.join("\n")
 }
 
@@ -135,24 +139,27 @@ fn Report.verdict_line(self) -> Text {
   }
 }
 
-fn Report.shortfall_lines(self) -> Text {
-  shortfalls = @shortfalls()
+fn Report.shortfall_line(self, shortfall: Shortfall) -> Text {
+  claim result == shortfall_words(self, shortfall)
+
+  part = if shortfall.shed > 0 {
+    "{shortfall.shed} kW of it load that must be shed"
+  } else {
+    "all of it reserve"
+  }
+
+  "{@forecast[shortfall.hour].time}  {shortfall.missing} kW short, {part}\n"
+}
+
+fn Report.shortfall_lines(self, shortfalls: [Shortfall]) -> Text {
+  claim result == cover_words(self, shortfalls)
+
   if shortfalls.is_empty() {
     return "The load and the reserve are covered in every hour.\n"
   }
 
   var lines = "SHORTFALL in {shortfalls.size.with_noun("hour", "hours")}, "
   lines.add("even with every machine running that may:\n")
-  for shortfall in shortfalls {
-    unserved = shortfall.missing - @station.reserve_kw
-    part = if unserved > 0 {
-      "{unserved} kW of it load that must be shed"
-    } else {
-      "all of it reserve"
-    }
-
-    lines.add("{@forecast[shortfall.hour].time}  {shortfall.missing} kW short, {part}\n")
-  }
-
+  for shortfall in shortfalls { lines.add(@shortfall_line(shortfall)) }
   lines
 }
