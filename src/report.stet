@@ -7,9 +7,11 @@ import ./lineup { Lineup, Machine, has, machine_count }
 import ./plan { Plan }
 import ./rules { Breach, Rules }
 import ./station { Station }
+import ./station_rules { serviced_when_due }
 import ./units { Kw }
 import ./wording {
-  are_shortfalls, cover_words, is_consistent, is_covered, is_shortfall, shortfall_words,
+  are_hourly_rows, are_shortfalls, cover_words, is_consistent, is_covered, is_row_for, is_shortfall,
+  is_word_for, shortfall_words,
 }
 
 pub data Report {
@@ -77,29 +79,55 @@ fn Report.names_in(self, lineup: Lineup) -> Text {
   if names.is_empty() { "-" } else { names.join("+") }
 }
 
-fn Report.hourly_row(self, hour: Int, lineup: Lineup) -> List<Text> {
-  before = @rules.lineup_before(@plan.chosen.lineups, hour)
-  usage = @table.in_hour(hour, before, lineup)
+fn Report.word(self, machine: Machine, hour: Size) -> Text {
+  proved require is_consistent(self) and hour < @forecast.size
+  claim is_word_for(self, machine, hour, result)
+
+  proof serviced_when_due(
+    @rules.machines[machine],
+    @station.generators[machine],
+    @forecast[0].time,
+    hour,
+  )
+  status(
+    has(@rules.lineup_before(@plan.chosen.lineups, hour), machine),
+    has(@plan.chosen.lineups[hour], machine),
+    @rules.machines[machine].is_in_maintenance(hour),
+  )
+}
+
+fn Report.hourly_row(self, hour: Size) -> List<Text> {
+  proved require is_consistent(self) and hour < @forecast.size
+  claim is_row_for(self, hour, result)
+
+  lineup = @plan.chosen.lineups[hour]
+  usage = @table.in_hour(hour, @rules.lineup_before(@plan.chosen.lineups, hour), lineup)
   missing = @rules.shortfall(hour, lineup)
-
-  var row: List<Text> = ["{@forecast[hour].time}", "{@forecast[hour].load_kw}"]
-  for machine, limits in @rules.machines {
-    row.push(status(has(before, machine), has(lineup, machine), limits.is_in_maintenance(hour)))
-  }
-
-  row.push(if missing > 0 { "{missing}" } else { "-" })
-  row.push("{usage.running + usage.starting}")
-  row.push("{usage.boiler}")
-  row.push(@names_in(@plan.previous.lineups[hour]))
-  row
+  engines = usage.running + usage.starting
+  [
+    "{@forecast[hour].time}",
+    "{@forecast[hour].load_kw}",
+    @word(0, hour),
+    @word(1, hour),
+    @word(2, hour),
+    if missing > 0 { "{missing}" } else { "-" },
+    "{engines}",
+    "{usage.boiler}",
+    @names_in(@plan.previous.lineups[hour]),
+  ]
 }
 
 fn Report.hourly_table(self) -> Text {
+  proved require is_consistent(self)
+  claim any unicode.format_table(rows, _) returned laid_out {
+    laid_out == result and are_hourly_rows(self, rows)
+  }
+
   var header: List<Text> = ["Hour", "Load kW", @name(0), @name(1), @name(2)]
   header.append(["Short kW", "Engines L", "Boiler L", "Old module"])
 
   var rows: List<List<Text>> = [header]
-  for hour, lineup in @plan.chosen.lineups { rows.push(@hourly_row(hour, lineup)) }
+  for hour in 0..@forecast.size { rows.push(@hourly_row(hour)) }
   unicode.format_table(rows, [:left, :right, :left, :left, :left, :right, :right, :right])
 }
 

@@ -1,8 +1,11 @@
 // What the report has to say, for the claims. It's worked out from the station's own figures and
 // the forecast, and calls none of the code in report.stet.
-import ./lineup { Machine }
+import printf
+import ./fuel { start_fuel }
+import ./lineup { Lineup, Machine, has, machine_count }
 import ./report { Report, Shortfall }
-import ./station_rules { are_rules_of, is_on }
+import ./station_rules { are_rules_of, is_due, is_on, valid_harms_no_machine }
+import ./units { Kw, Litres }
 import ./validity { is_valid }
 
 // Its parts are all about the same station and forecast.
@@ -81,4 +84,85 @@ pub spec fn cover_words(report: Report, shortfalls: [Shortfall]) -> [u8] {
     + hours
     + ", even with every machine running that may:\n"
     + shortfalls.flat_map(shortfall => shortfall_words(report, shortfall))
+}
+
+// The word for one machine in one hour. Maintenance goes by the time that's printed in that row.
+pub spec fn is_word_for(report: Report, machine: Machine, hour: Int, word: [u8]) -> Bool {
+  demand = report.forecast.get(hour) else return false
+  was_on = is_running(report, machine, hour - 1)
+  if is_running(report, machine, hour) {
+    return word == if was_on { "run" } else { "START" }
+  }
+
+  if was_on { return word == "STOP" }
+  word
+    == if is_due(report.station.generators[machine], demand.time.number()) { "maint" } else { "-" }
+}
+
+spec fn shows_kw(cell: [u8], tenths: Int) -> Bool {
+  Int.min_value() <= tenths <= Int.max_value() and cell == "{Kw.units(tenths)}"
+}
+
+spec fn shows_litres(cell: [u8], hundredths: Int) -> Bool {
+  Int.min_value() <= hundredths <= Int.max_value() and cell == "{Litres.units(hundredths)}"
+}
+
+// The last cell, which names the old module's machines, is only tested.
+pub spec fn is_row_for(report: Report, hour: Int, row: [Text]) -> Bool {
+  demand = report.forecast.get(hour) else return false
+  lineup = report.plan.chosen.lineups.get(hour) else return false
+  burns = report.table.hours.get(hour) else return false
+  before = report.plan.chosen.lineups.get(hour - 1) else report.rules.initial_lineup()
+  row.size == 9
+    and row[0] == "{demand.time}"
+    and row[1] == "{demand.load_kw}"
+    and (every machine in 0..machine_count { is_word_for(report, machine, hour, row[2 + machine]) })
+    and (if lack(report, hour) > 0 { shows_kw(row[5], lack(report, hour)) } else { row[5] == "-" })
+    and shows_litres(row[6], burns[lineup].running.units + start_fuel(report.table, before, lineup))
+    and row[7] == "{burns[lineup].boiler}"
+}
+
+// Each machine's words are below its own name, and there's a row for each hour, in order.
+pub spec fn are_hourly_rows(report: Report, rows: [List<Text>]) -> Bool {
+  rows.size == report.forecast.size + 1
+    and rows[0].size == 9
+    and (every machine in 0..machine_count {
+      rows[0][2 + machine] == printf.replace_control_chars(report.station.generators[machine].name)
+    })
+    and every hour in 0..report.forecast.size { is_row_for(report, hour, rows[hour + 1]) }
+}
+
+// The rest of this file checks the words against the harm that they could do, for a technician who
+// sees nothing else.
+
+// A machine is never shown as on in an hour of its maintenance, nor as in maintenance outside one.
+pub proof fn words_respect_maintenance(report: Report, machine: Machine, hour: Size, word: [u8]) {
+  require is_consistent(report),
+    hour < report.forecast.size,
+    is_word_for(report, machine, hour, word)
+
+  spec is_serviced = is_due(report.station.generators[machine], report.forecast[hour].time.number())
+  claim if is_serviced { word == "STOP" or word == "maint" } else { word != "maint" }
+
+  valid_harms_no_machine(report.rules, report.station, report.forecast, report.plan.chosen.lineups)
+}
+
+// Whether a machine is on after someone has acted on each START and STOP, and on no other word.
+spec fn is_left_on(was_on: Bool, words: [Text]) -> Bool {
+  word = words.last() else return was_on
+  word == "START" or (word != "STOP" and is_left_on(was_on, words[..words.size - 1]))
+}
+
+// Doing that runs exactly the schedule that was chosen, so its rules and its fuel are what they
+// get.
+pub proof fn obeying_runs_the_schedule(report: Report, machine: Machine, words: [Text]) {
+  require every hour, word in words { is_word_for(report, machine, hour, word) }
+  decreases words.size
+
+  spec was_on = report.station.generators[machine].running_for_hours is not none
+  claim is_left_on(was_on, words) == is_running(report, machine, words.size - 1)
+
+  if words.size > 0 {
+    obeying_runs_the_schedule(report, machine, words[..words.size - 1])
+  }
 }
