@@ -106,6 +106,28 @@ pub data Usage { running: Litres = 0, starting: Litres = 0, boiler: Litres = 0 }
 
 pub spec fn Usage.exact_total(self) -> Int { @running.units + @starting.units + @boiler.units }
 
+// The total is the schedule's fuel, and each of the three parts is under its own name.
+pub spec fn is_usage_of(
+  usage: Usage,
+  table: FuelTable,
+  initial: Lineup,
+  schedule: [Lineup],
+) -> Bool {
+  usage.exact_total() == fuel_of(table, initial, schedule)
+    and usage.running.units
+      == range_list(0, schedule.size).sum(hour => burn_in(table, schedule, hour).running.units)
+    and usage.boiler.units
+      == range_list(0, schedule.size).sum(hour => burn_in(table, schedule, hour).boiler.units)
+}
+
+spec fn burn_in(table: FuelTable, schedule: [Lineup], hour: Int) -> Burn {
+  if 0 <= hour < min(schedule.size, table.hours.size) {
+    table.hours[hour][schedule[hour]]
+  } else {
+    Burn { running: 0, boiler: 0 }
+  }
+}
+
 pub fn Usage.total(self) -> Litres { @running + @starting + @boiler }
 
 pub fn FuelTable.in_hour(self, hour: Int, before: Lineup, lineup: Lineup) -> Usage {
@@ -115,7 +137,7 @@ pub fn FuelTable.in_hour(self, hour: Int, before: Lineup, lineup: Lineup) -> Usa
 
 // `initial` is the machines that are running when the schedule begins.
 pub fn FuelTable.usage(self, initial: Lineup, schedule: [Lineup]) -> Usage {
-  claim result.exact_total() == fuel_of(self, initial, schedule)
+  claim is_usage_of(result, self, initial, schedule)
 
   var sum = Usage {}, before = initial
   for hour, lineup in schedule {

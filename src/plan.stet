@@ -1,5 +1,5 @@
 // Chooses between the schedule that the search proposes and the old module's.
-import ./fuel { FuelTable, Usage, fuel_of }
+import ./fuel { FuelTable, Usage, fuel_of, is_usage_of }
 import ./lineup { Lineup }
 import ./rules { Breach, Rules, is_first_breach }
 import ./search
@@ -12,7 +12,7 @@ pub type Verdict = old_is_invalid(Breach) | old_burns_more | old_is_kept
 pub data Plan { chosen: Schedule, previous: Schedule, verdict: Verdict }
 
 spec fn is_counted(rules: Rules, table: FuelTable, schedule: Schedule) -> Bool {
-  schedule.usage.exact_total() == fuel_of(table, rules.initial_lineup(), schedule.lineups)
+  is_usage_of(schedule.usage, table, rules.initial_lineup(), schedule.lineups)
 }
 
 fn Schedule.of(rules: Rules, table: FuelTable, lineups: [Lineup]) -> Schedule {

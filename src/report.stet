@@ -10,8 +10,8 @@ import ./station { Station }
 import ./station_rules { serviced_when_due }
 import ./units { Kw }
 import ./wording {
-  are_hourly_rows, are_shortfalls, cover_words, is_consistent, is_covered, is_row_for, is_shortfall,
-  is_word_for, shortfall_words,
+  are_hourly_rows, are_shortfalls, are_total_rows, cover_words, is_consistent, is_covered,
+  is_row_for, is_shortfall, is_word_for, shortfall_words,
 }
 
 pub data Report {
@@ -47,6 +47,10 @@ pub fn Report.shortfalls(self) -> List<Shortfall> {
 
 pub fn Report.text(self) -> Text {
   proved require is_consistent(self)
+  claim last Report.hourly_table(_) returned hourly
+    and last Report.totals_table(_) returned totals
+    and last Report.verdict_line(_) returned verdict
+    and result == hourly + "\n" + totals + "\n" + verdict + "\n" + cover_words(self, @shortfalls())
 
   sections: List<Text> = [
     @hourly_table(),
@@ -136,6 +140,10 @@ fn totals_row(title: Str, usage: Usage) -> List<Text> {
 }
 
 fn Report.totals_table(self) -> Text {
+  claim any unicode.format_table(rows, _) returned laid_out {
+    laid_out == result and are_total_rows(self, rows)
+  }
+
   rows: List<List<Text>> = [
     ["Fuel in litres", "Running", "Starting", "Boiler", "Total"],
     totals_row("This schedule", @plan.chosen.usage),

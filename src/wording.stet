@@ -1,7 +1,7 @@
 // What the report has to say, for the claims. It's worked out from the station's own figures and
 // the forecast, and calls none of the code in report.stet.
 import printf
-import ./fuel { start_fuel }
+import ./fuel { Usage, start_fuel }
 import ./lineup { Lineup, Machine, has, machine_count }
 import ./report { Report, Shortfall }
 import ./station_rules { are_rules_of, is_due, is_on, valid_harms_no_machine }
@@ -122,14 +122,31 @@ pub spec fn is_row_for(report: Report, hour: Int, row: [Text]) -> Bool {
     and row[7] == "{burns[lineup].boiler}"
 }
 
+spec fn name_of(report: Report, machine: Machine) -> [u8] {
+  printf.replace_control_chars(report.station.generators[machine].name)
+}
+
 // Each machine's words are below its own name, and there's a row for each hour, in order.
 pub spec fn are_hourly_rows(report: Report, rows: [List<Text>]) -> Bool {
   rows.size == report.forecast.size + 1
     and rows[0].size == 9
-    and (every machine in 0..machine_count {
-      rows[0][2 + machine] == printf.replace_control_chars(report.station.generators[machine].name)
-    })
+    and (every machine in 0..machine_count { rows[0][2 + machine] == name_of(report, machine) })
     and every hour in 0..report.forecast.size { is_row_for(report, hour, rows[hour + 1]) }
+}
+
+spec fn shows_usage(row: [Text], title: [u8], usage: Usage) -> Bool {
+  row.size == 5
+    and row[0] == title
+    and row[1] == "{usage.running}"
+    and row[2] == "{usage.starting}"
+    and row[3] == "{usage.boiler}"
+    and shows_litres(row[4], usage.exact_total())
+}
+
+pub spec fn are_total_rows(report: Report, rows: [List<Text>]) -> Bool {
+  rows.size == 3
+    and shows_usage(rows[1], "This schedule", report.plan.chosen.usage)
+    and shows_usage(rows[2], "Old module", report.plan.previous.usage)
 }
 
 // The rest of this file checks the words against the harm that they could do, for a technician who
