@@ -6,13 +6,15 @@ import cli
 import io
 import system
 import ./forecast { Forecast }
-import ./fuel { FuelTable }
+import ./fuel { FuelTable, is_table_of }
 import ./old_module { Plant }
 import ./plan { Plan }
 import ./report { Report }
 import ./rules { Rules }
 import ./station { Station }
-import ./thresholds { old_schedule }
+import ./station_rules { is_impossible }
+import ./thresholds { is_replay, old_schedule }
+import ./wording { is_consistent, is_covered }
 
 // Schedules the station's three generators across a forecast.
 data Options {
@@ -40,8 +42,37 @@ fn read_forecast(file: cli.File) -> Forecast {
   forecast.parse(text) catch e { fail bad_input("{file}: {e}") }
 }
 
+// Each part of the report was made from the two files that were read. This is what makes the other
+// modules' claims apply to what's printed.
+spec fn is_from_input(report: Report) -> Bool {
+  last read_station(_) returned station
+    and last read_forecast(_) returned forecast
+    and last Plan.of(given_rules, table, old_lineups) returned plan
+    and report.station == station
+    and report.forecast == forecast
+    and report.rules == given_rules
+    and report.table == table
+    and report.plan == plan
+    and is_consistent(report)
+    and is_table_of(table, station, forecast)
+    and is_replay(old_lineups, Plant.of(station), given_rules, forecast)
+}
+
+spec fn is_input_bad() -> Bool {
+  read_station failed _
+    or read_forecast failed _
+    or (last read_station(_) returned station
+      and last read_forecast(_) returned forecast
+      and is_impossible(station, forecast))
+}
+
 // Returns whether every hour is covered.
 fn run(options: Options) -> Bool {
+  claim before Report.text(report) { is_from_input(report) }
+  claim before io.write_stdout(output) {
+    last Report.text(_) returned text and output == text.bytes
+  }
+
   station = read_station(options.station)
   forecast = read_forecast(options.forecast)
   rules = Rules.of(station, forecast) catch e { fail bad_input("{options.station}: {e}") }
@@ -56,11 +87,30 @@ fn run(options: Options) -> Bool {
   report.shortfalls().is_empty()
 }
 
+spec fn is_printed(covered: Bool) -> Bool {
+  io.write_stdout returned _
+    and last Report.text(printed) returned _
+    and is_covered(printed) == covered
+}
+
 fn main() -> u8 {
+  claim never uses Console except [cli.read, cli.report, io.write_stdout]
+  claim io.write_stdout.calls.size <= 1
+  claim before io.write_stdout(_) { not is_input_bad() }
+
+  // A command line that's wrong, or asks for help, gets its exit code from `cli.report`.
+  claim cli.read<Options> failed _ or match result {
+    0 => is_printed(covered: true)
+    1 => is_printed(covered: false)
+    2 => is_input_bad()
+    3 => io.write_stdout failed _
+    else => false
+  }
+
   options = cli.read<Options>("generators") catch e { return cli.report(e) }
-  is_covered = run(options) catch failure {
+  has_cover = run(options) catch failure {
     return io.report(failure.exit_code, "generators: {system.unquoted_line(failure.message)}")
   }
 
-  if is_covered { 0 } else { 1 }
+  if has_cover { 0 } else { 1 }
 }

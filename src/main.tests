@@ -59,3 +59,18 @@ test "bad input is refused, with the name of its file" with scenarios {
     expect schedule() == refused("station.json: must be an object")
   })
 }
+
+test "a wrong command line prints no schedule, and the exit code is 2" with scenarios {
+  with_example(() => {
+    result = run_command("station.json")
+    expect result.exit_code == 2 and result.stdout == ""
+  })
+}
+
+test "a forecast that skips an hour is refused, with the hour" with scenarios {
+  with_example(() => {
+    write_file("forecast.csv", "{header}2027-06-21 18:00,50,0\n2027-06-21 20:00,50,0\n")
+    expect schedule()
+      == refused("forecast.csv: 2027-06-21 20:00 isn't the hour after 2027-06-21 18:00")
+  })
+}
