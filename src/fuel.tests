@@ -1,4 +1,5 @@
 import ./helpers { forecast_of, plain_station }
+import ./model { Cost, draw_world }
 
 // At 50 kW, one machine burns 12 litres and two burn 14. Either way they give 50 kW of heat.
 fn three_hours(heat_kw: Kw) -> FuelTable {
@@ -21,4 +22,18 @@ test "the boiler makes up only the heat that's missing" {
 test "the boiler's fuel is rounded to the nearest hundredth of a litre" {
   expect boiler_fuel(1, 0, 0.114) == 0.11 and boiler_fuel(1, 0, 0.115) == 0.12
   expect boiler_fuel(100_000, 0, 100) == 10_000_000
+}
+
+test "every lineup's fuel agrees with the model, on curves that bend" (seed: Int) {
+  world = draw_world(seed, 12)
+  table = FuelTable.of(station.parse(world.station_file()), forecast.parse(world.forecast_file()))
+  for hour in 0..12 {
+    for before in 0..lineup_count {
+      for lineup in 0..lineup_count {
+        Usage { running, starting, boiler } = table.in_hour(hour, before, lineup)
+        expect Cost { running: running.units, starting: starting.units, boiler: boiler.units }
+          == world.cost(hour, before, lineup)
+      }
+    }
+  }
 }

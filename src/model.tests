@@ -1,0 +1,194 @@
+// A model of the whole command, for forecasts of any length and curves of any shape. It's written
+// from SPEC.md and NOTES.md, and uses none of the program's code or types, in Stet or in C.
+//
+// Power is in tenths of a kW, fuel in hundredths of a litre, and the boiler's rate in thousandths.
+import random
+import time
+
+pub data Engine {
+  rating: Int,
+  fuel: List<Int>,
+  heat: List<Int>,
+  start_fuel: Int,
+  minimum: Int,
+  running_for: Int?,
+  jobs: List<(Int, Int)>,  // The first hour of maintenance, and the first hour after it.
+}
+
+pub data Hour { load: Int, heat: Int }
+pub data World { engines: List<Engine>, hours: List<Hour>, reserve: Int, boiler_rate: Int }
+
+// The engines that are on, as a bit for each.
+pub const sets: List<Int> = [0, 1, 2, 3, 4, 5, 6, 7]
+
+pub fn is_on(set: Int, number: Int) -> Bool { ((set >> number) & 1) == 1 }
+
+pub fn Engine.is_serviced(self, hour: Int) -> Bool {
+  @jobs.any(((from, until)) => from <= hour < until)
+}
+
+pub fn World.first_set(self) -> Int {
+  [0, 1, 2].sum(number => if @engines[number].running_for is none { 0 } else { 1 << number })
+}
+
+pub fn World.capacity(self, set: Int) -> Int {
+  [0, 1, 2].sum(number => if is_on(set, number) { @engines[number].rating } else { 0 })
+}
+
+fn World.has_serviced(self, set: Int, hour: Int) -> Bool {
+  [0, 1, 2].any(number => is_on(set, number) and @engines[number].is_serviced(hour))
+}
+
+// What the old thresholds would run. Of two sets with one rating, they take the lower number.
+pub fn World.old_schedule(self) -> List<Int> {
+  var schedule = List<Int>(), set = @first_set()
+  for hour, demand in @hours {
+    need = demand.load + @reserve
+    usable =
+      sets.filter(other => not @has_serviced(other, hour)).sorted_by(other => @capacity(other))
+    set = if not usable.has(set) or @capacity(set) < need {
+      usable.first_where(other => @capacity(other) >= need) else usable[usable.size - 1]
+    } else {
+      usable.first_where(
+        other => @capacity(other) < @capacity(set) and 10 * need <= 9 * @capacity(other)
+      ) else set
+    }
+
+    schedule.push(set)
+  }
+
+  schedule
+}
+
+fn rounded(numerator: Int, denominator: Int) -> Int {
+  (2 * numerator + denominator) / (2 * denominator)
+}
+
+// Each of the five points counts for less the further the load is from it, and for nothing once
+// that's a quarter of the capacity.
+fn read_curve(points: [Int], load: Int, capacity: Int) -> Int {
+  weighted =
+    [0, 1, 2, 3, 4].sum(at => points[at] * max(capacity - (4 * load - at * capacity).abs(), 0))
+  rounded(weighted, capacity)
+}
+
+pub data Cost { running: Int, starting: Int, boiler: Int }
+
+pub fn Cost.total(self) -> Int { @running + @starting + @boiler }
+
+pub fn World.cost(self, hour: Int, before: Int, set: Int) -> Cost {
+  capacity = @capacity(set)
+  load = min(@hours[hour].load, capacity)
+  var running = 0, starting = 0, missing_heat = @hours[hour].heat
+  for number, engine in @engines {
+    if not is_on(set, number) { continue }
+    if not is_on(before, number) { starting += engine.start_fuel }
+    running += read_curve(engine.fuel, load, capacity)
+    missing_heat -= read_curve(engine.heat, load, capacity)
+  }
+
+  Cost { running, starting, boiler: rounded(max(missing_heat, 0) * @boiler_rate, 100) }
+}
+
+// Drawn worlds
+
+// A curve may bend either way, or even fall.
+fn draw_curve(edit rng: random.Rng, step: Int) -> List<Int> {
+  var points = List<Int>()
+  for at in 0..5 { points.push(at * step + rng.below(2 * step)) }
+  points
+}
+
+fn draw_engine(edit rng: random.Rng, hour_count: Int, grain: Int) -> Engine {
+  // Jobs may overlap, come in any order, and be before the forecast or after it.
+  var jobs = List<(Int, Int)>()
+  for _ in 0..rng.below(2 + hour_count / 20) {
+    from = rng.below(hour_count + 8) - 4
+    jobs.push((from, from + 1 + rng.below(5)))
+  }
+
+  rating = (300 + rng.below(1200)) / grain * grain
+  Engine {
+    rating,
+    fuel: draw_curve(edit rng, rating / 2),
+    heat: draw_curve(edit rng, rating / 5),
+    start_fuel: rng.below(900),
+    minimum: if rng.below(2) == 0 { 1 } else { 2 + rng.below(5) },
+    running_for: if rng.below(2) == 0 { rng.below(6) } else { none },
+    jobs,
+  }
+}
+
+// In half of the worlds, power comes in tens of kW, so that loads land exactly on the thresholds.
+pub fn draw_world(seed: Int, hour_count: Int) -> World {
+  var rng = random.new(seed)
+  grain = if rng.below(2) == 0 { 100 } else { 1 }
+  peak = 600 + rng.below(2400)
+  var engines = List<Engine>(), hours = List<Hour>(), load = rng.below(peak)
+  for _ in 0..3 { engines.push(draw_engine(edit rng, hour_count, grain)) }
+  for _ in 0..hour_count {
+    if rng.below(2) == 0 { load = rng.below(peak) }
+    hours.push(Hour { load: load / grain * grain, heat: rng.below(peak) })
+  }
+
+  World { engines, hours, reserve: rng.below(250) / grain * grain, boiler_rate: rng.below(300) }
+}
+
+// The input files
+
+// The forecast begins six hours before a leap day.
+pub fn time_text(hour: Int) -> Text {
+  date = time.Date { year: 2028, month: 2, day: 29 }.plus_days((hour - 6).floor_div(24))
+    else panic("a test's hours are near that day")
+  "{date} {(hour - 6).floor_mod(24).zero_pad(2)}:00"
+}
+
+pub fn kw_text(tenths: Int) -> Text { "{tenths / 10}.{tenths % 10}" }
+
+pub fn litres_text(hundredths: Int) -> Text {
+  "{hundredths / 100}.{(hundredths % 100).zero_pad(2)}"
+}
+
+pub const names: List<Text> = ["Adelie", "Gentoo", "Emperor"]
+
+fn json_object(fields: [(Str, Text)]) -> Text {
+  "\{" + fields.map(((key, value)) => "\"{key}\": {value}").join(", ") + "}"
+}
+
+fn json_list(items: [Text]) -> Text { "[{items.join(", ")}]" }
+
+fn Engine.json(self, name: Str) -> Text {
+  jobs = @jobs.map(((from, until)) => json_object([
+    ("from", "\"{time_text(from)}\""),
+    ("until", "\"{time_text(until)}\""),
+  ]))
+  var fields: List<(Str, Text)> = [
+    ("name", "\"{name}\""),
+    ("rating_kw", kw_text(@rating)),
+    ("litres_per_hour", json_list(@fuel.map(litres_text))),
+    ("heat_kw", json_list(@heat.map(kw_text))),
+    ("start_litres", litres_text(@start_fuel)),
+    ("min_run_hours", "{@minimum}"),
+    ("maintenance", json_list(jobs)),
+  ]
+  if @running_for is some(hours) { fields.push(("running_for_hours", "{hours}")) }
+  json_object(fields)
+}
+
+pub fn World.station_file(self) -> Text {
+  json_object([
+    ("reserve_kw", kw_text(@reserve)),
+    ("boiler_litres_per_kwh", "0.{@boiler_rate.zero_pad(3)}"),
+    ("generators", json_list([0, 1, 2].map(number => @engines[number].json(names[number])))),
+  ])
+}
+
+// The columns are in an unusual order, and there's one to be ignored.
+pub fn World.forecast_file(self) -> Text {
+  var text = "heat_kw,wind,time,load_kw\n"
+  for hour, demand in @hours {
+    text.add("{kw_text(demand.heat)},gale,{time_text(hour)},{kw_text(demand.load)}\n")
+  }
+
+  text
+}
