@@ -1,5 +1,6 @@
 // These tests run the real main on a simulated machine.
 import server/scenarios { CommandResult, run_command, start_command, write_file }
+import ./model { World, draw_world, is_on, kw_text, litres_text, names, time_text }
 
 const example_station: [u8] = embed "../example/station.json"
 const example_forecast: [u8] = embed "../example/forecast.csv"
@@ -73,4 +74,151 @@ test "a forecast that skips an hour is refused, with the hour" with scenarios {
     expect schedule()
       == refused("forecast.csv: 2027-06-21 20:00 isn't the hour after 2027-06-21 18:00")
   })
+}
+
+// The rest of this file gives the command drawn worlds. It reads the schedule off the printed
+// words, as the technician would, has the model judge it, and expects the report that the model
+// would give.
+
+fn read_schedule(world: World, stdout: Str) -> List<Int> {
+  stdout.lines()[1..world.hours.size + 1].map(line => {
+    words = line.words().list()
+    [0, 1, 2].sum(number => if words[3 + number] is "START" | "run" { 1 << number } else { 0 })
+  })
+}
+
+fn World.set_before(self, sets: [Int], hour: Int) -> Int { sets.get(hour - 1) else @first_set() }
+
+fn World.hourly_line(self, chosen: [Int], old_set: Int, hour: Int) -> Text {
+  before = @set_before(chosen, hour)
+  words = [0, 1, 2].map(number => match (is_on(before, number), is_on(chosen[hour], number)) {
+    (false, true) => "START"
+    (true, true) => "run"
+    (true, false) => "STOP"
+    (false, false) => if @engines[number].is_serviced(hour) { "maint" } else { "-" }
+  })
+
+  lack = @lack(hour, chosen[hour])
+  cost = @cost(hour, before, chosen[hour])
+  old_names = [0, 1, 2].filter(number => is_on(old_set, number)).map(number => names[number])
+  "{time_text(hour)} {kw_text(@hours[hour].load)} {words.join(" ")} "
+    + "{if lack > 0 { kw_text(lack) } else { "-" }} "
+    + "{litres_text(cost.running + cost.starting)} {litres_text(cost.boiler)} "
+    + "{if old_set == 0 { "-" } else { old_names.join("+") }}"
+}
+
+// The running, starting, boiler and total fuel.
+fn World.totals(self, sets: [Int]) -> [Int; 4] {
+  costs = List.filled_by(sets.size, hour => @cost(hour, @set_before(sets, hour), sets[hour]))
+  [
+    costs.sum(cost => cost.running),
+    costs.sum(cost => cost.starting),
+    costs.sum(cost => cost.boiler),
+    costs.sum(cost => cost.total()),
+  ]
+}
+
+fn World.cover_lines(self, chosen: [Int]) -> List<Text> {
+  var lines = List<Text>()
+  for hour, set in chosen {
+    if @lack(hour, set) == 0 { continue }
+    shed = @hours[hour].load - @capacity(set)
+    part = if shed > 0 {
+      "{kw_text(shed)} kW of it load that must be shed"
+    } else {
+      "all of it reserve"
+    }
+
+    lines.push("{time_text(hour)} {kw_text(@lack(hour, set))} kW short, {part}")
+  }
+
+  if lines.is_empty() {
+    return ["The load and the reserve are covered in every hour."]
+  }
+
+  lines.insert(
+    0,
+    "SHORTFALL in {lines.size.with_noun("hour")}, even with every machine running that may:",
+  )
+  lines
+}
+
+type Outcome = refused | old_kept | old_burns_more | old_invalid | short | covered
+
+fn expect_right_report(world: World, tries_all: Bool) -> List<Outcome> {
+  write_file("station.json", world.station_file())
+  write_file("forecast.csv", world.forecast_file())
+  result = schedule()
+  best = world.best_score(tries_all) else {
+    expect result.exit_code == 2 and result.stdout == ""
+    expect result.stderr.contains("its maintenance begins before its minimum time is up")
+    return [:refused]
+  }
+
+  expect result.exit_code == (if best.lack > 0 { 1 } else { 0 }) and result.stderr == ""
+  chosen = read_schedule(world, result.stdout)
+  expect world.score(chosen) == best
+
+  previous = world.old_schedule()
+  saving = world.totals(previous)[3] - best.fuel
+  comparison =
+    "This schedule burns {litres_text(saving.abs())} L {if saving < 0 { "more" } else { "less" }}."
+  (outcome, verdict): (Outcome, Text) = if world.score(previous) == best {
+    expect chosen == previous
+    (:old_kept, "The old schedule is kept: it's valid, and the search found none that burns less.")
+  } else if world.score(previous)?.lack == best.lack {
+    (:old_burns_more, "{comparison} The old one is valid too.")
+  } else {
+    (:old_invalid, "{comparison} The old one isn't valid")
+  }
+
+  var expected: List<Text> = [
+    "Hour Load kW {names.join(" ")} Short kW Engines L Boiler L Old module",
+  ]
+  for hour, old_set in previous { expected.push(world.hourly_line(chosen, old_set, hour)) }
+  expected.append([
+    "",
+    "Fuel in litres Running Starting Boiler Total",
+    "This schedule {world.totals(chosen).map(litres_text).join(" ")}",
+    "Old module {world.totals(previous).map(litres_text).join(" ")}",
+    "",
+    verdict,
+    "",
+  ])
+  expected.append(world.cover_lines(chosen))
+
+  // The padding, and the reason that an old schedule is invalid, are left to report.tests.
+  printed = result.stdout.lines().map(line => line.cut_text(": at ").0.words().list().join(" "))
+  expect printed == expected
+  [outcome, if best.lack > 0 { :short } else { :covered }]
+}
+
+// The draws have to reach every outcome, or the test would say less than it seems to.
+fn expect_right_reports(world_count: Int, hour_count: Int, tries_all: Bool) {
+  var outcomes = Set<Outcome>()
+  with_example(
+    () => for seed in 0..world_count {
+      outcomes.extend(expect_right_report(draw_world(seed, hour_count), tries_all))
+    }
+  )
+
+  expect Outcome.all.filter(outcome => not outcomes.has(outcome)).is_empty()
+}
+
+test "the report has the best of every schedule of six hours" with scenarios {
+  set_time_limit(120s)
+  expect_right_reports(100, 6, tries_all: true)
+}
+
+test "the report has the best schedule for a day and a half" with scenarios {
+  set_time_limit(120s)
+  expect_right_reports(100, 36, tries_all: false)
+}
+
+test "the report has the best schedule for any length up to a week" (seed: Int, extra_hours: u8)
+    with scenarios {
+  set_time_limit(120s)
+  with_example(
+    () => _ = expect_right_report(draw_world(seed, 1 + extra_hours % 168), tries_all: false)
+  )
 }

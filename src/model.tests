@@ -90,6 +90,76 @@ pub fn World.cost(self, hour: Int, before: Int, set: Int) -> Cost {
   Cost { running, starting, boiler: rounded(max(missing_heat, 0) * @boiler_rate, 100) }
 }
 
+// The best schedule
+
+pub fn World.lack(self, hour: Int, set: Int) -> Int {
+  max(@hours[hour].load + @reserve - @capacity(set), 0)
+}
+
+// What a schedule falls short by and burns over all its hours. Less shortfall beats less fuel.
+pub data Score { lack: Int = 0, fuel: Int = 0 }
+Score is Ordered
+
+// Where some first hours of a schedule lead. A run's length is counted up to the minimum time.
+data Play { set: Int, run_lengths: List<Int>, score: Score }
+
+fn World.first_play(self) -> Play {
+  run_lengths = @engines.map(engine => min(engine.running_for else 0, engine.minimum))
+  Play { set: @first_set(), run_lengths, score: Score {} }
+}
+
+// Returns none if that would break a machine's rules.
+fn World.play_on(self, play: Play, hour: Int, set: Int) -> Play? {
+  if @has_serviced(set, hour) { return none }
+  var run_lengths = List<Int>()
+  for number, engine in @engines {
+    length = play.run_lengths[number]
+    if is_on(play.set, number) and not is_on(set, number) and length < engine.minimum {
+      return none
+    }
+
+    run_lengths.push(if is_on(set, number) { min(length + 1, engine.minimum) } else { 0 })
+  }
+
+  lack = play.score.lack + @lack(hour, set)
+  Play {
+    set,
+    run_lengths,
+    score: Score { lack, fuel: play.score.fuel + @cost(hour, play.set, set).total() },
+  }
+}
+
+// Whether the runs that go on past the forecast can finish their minimum times.
+fn World.can_end(self, play: Play) -> Bool {
+  every number, engine in @engines {
+    not is_on(play.set, number) or every later in 0..engine.minimum - play.run_lengths[number] {
+      not engine.is_serviced(@hours.size + later)
+    }
+  }
+}
+
+// Returns none if the schedule breaks a machine's rules.
+pub fn World.score(self, schedule: [Int]) -> Score? {
+  var play = @first_play()
+  for hour, set in schedule { play = try @play_on(play, hour, set) }
+  if @can_end(play) { play.score } else { none }
+}
+
+// With `tries_all`, every schedule is played to its end. Without it, only the best play goes on
+// from each set of run lengths, which is quick enough for a week.
+pub fn World.best_score(self, tries_all: Bool) -> Score? {
+  var plays: List<Play> = [@first_play()]
+  for hour in 0..@hours.size {
+    plays = plays.flat_map(play => sets.filter_map(set => @play_on(play, hour, set)))
+    if not tries_all {
+      plays.sort_by(play => (play.run_lengths[..], play.score))
+      plays.dedup_by(play => play.run_lengths[..])
+    }
+  }
+
+  plays.filter(play => @can_end(play)).map(play => play.score).min()
+}
+
 // Drawn worlds
 
 // A curve may bend either way, or even fall.
@@ -123,11 +193,14 @@ fn draw_engine(edit rng: random.Rng, hour_count: Int, grain: Int) -> Engine {
 pub fn draw_world(seed: Int, hour_count: Int) -> World {
   var rng = random.new(seed)
   grain = if rng.below(2) == 0 { 100 } else { 1 }
+
+  // The old schedule is seldom the best unless the load is steady.
+  steady_hours = if rng.below(4) == 0 { 40 } else { 2 }
   peak = 600 + rng.below(2400)
   var engines = List<Engine>(), hours = List<Hour>(), load = rng.below(peak)
   for _ in 0..3 { engines.push(draw_engine(edit rng, hour_count, grain)) }
   for _ in 0..hour_count {
-    if rng.below(2) == 0 { load = rng.below(peak) }
+    if rng.below(steady_hours) == 0 { load = rng.below(peak) }
     hours.push(Hour { load: load / grain * grain, heat: rng.below(peak) })
   }
 
