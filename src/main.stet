@@ -68,11 +68,6 @@ spec fn is_input_bad() -> Bool {
 
 // Returns whether every hour is covered.
 fn run(options: Options) -> Bool {
-  claim before Report.text(report) { is_from_input(report) }
-  claim before io.write_stdout(output) {
-    last Report.text(_) returned text and output == text.bytes
-  }
-
   station = read_station(options.station)
   forecast = read_forecast(options.forecast)
   rules = Rules.of(station, forecast) catch e { fail bad_input("{options.station}: {e}") }
@@ -97,6 +92,10 @@ fn main() -> u8 {
   claim never uses Console except [cli.read, cli.report, io.write_stdout]
   claim io.write_stdout.calls.size <= 1
   claim before io.write_stdout(_) { not is_input_bad() }
+  claim before Report.text(report) { is_from_input(report) }
+  claim before io.write_stdout(output) {
+    last Report.text(_) returned text and output == text.bytes
+  }
 
   // A command line that's wrong, or asks for help, gets its exit code from `cli.report`.
   claim cli.read<Options> failed _ or match result {
