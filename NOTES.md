@@ -35,5 +35,6 @@
 - Times are whole hours of station time, such as `2027-06-21 18:00`, with no clock changes.
 - Power has at most one decimal place, fuel two and the boiler's rate three. Power and fuel go from
   0 to 100,000, which keeps the C arithmetic from overflowing, and the boiler's rate up to 100.
-- An unknown field in the station file is refused, and so are two generators with one name. Extra
-  columns in the forecast are ignored.
+- An unknown field in the station file is refused, and so are two generators with one name. Names
+  count as one if they differ only in case, in spaces at either end, in how an accent was typed or
+  in which control characters they have. Extra columns in the forecast are ignored.

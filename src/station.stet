@@ -1,5 +1,7 @@
 // The station's generators, boiler and reserve, which a JSON file describes.
 import json { Json }
+import printf
+import unicode
 import ./lineup { machine_count }
 import ./units { ClockHour, Fuel, Power }
 
@@ -35,8 +37,10 @@ pub data Station {
 
 Station is Json
 
+// Names are compared as they're printed, since they're all that tells the report's columns apart.
 fn has_distinct_names(generators: [Generator]) -> Bool {
-  Set.of(generators.map(generator => generator.name)).size == generators.size
+  keys = generators.map(generator => unicode.name_key(printf.replace_control_chars(generator.name)))
+  Set.of(keys).size == generators.size
 }
 
 // Unknown fields are refused, or a misspelled "maintenance" would let a machine run through it.

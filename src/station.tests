@@ -12,6 +12,13 @@ test "the example station is read" {
   expect "{generators[1].maintenance[0].until}" == "2027-06-22 15:00"
 }
 
+test "two names that would head their columns alike are refused" {
+  (first, second) =
+    each(("Gentoo", "Gentoo "), ("G\\u0001", "G\\u0002"), ("Ade\u{301}lie", "Ad\u{e9}lie"))
+  text = example.utf8_lossy().replace("Gentoo", second).replace("Adelie", first)
+  expect refusal(example.utf8_lossy(), text).contains("each generator needs a name of its own")
+}
+
 test "a mistake is refused, with its place" {
   (before, after, message) = each(
     ("maintenance", "maintainance", "Did you mean maintenance?"),
