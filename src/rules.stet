@@ -148,6 +148,7 @@ pub fn Rules.first_breach(self, schedule: [Lineup]) -> Breach? {
 
   flat_out = @flat_out()
   for hour, lineup in schedule {
+    // No machine was mistreated in an earlier hour, so a fault that's found here is the first.
     invariant every done in 0..hour {
       every machine in 0..machine_count { treats_well(self, schedule, machine, done) }
     }

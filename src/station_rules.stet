@@ -7,7 +7,7 @@ import ./machine { Limits }
 import ./rules { Rules }
 import ./station { Generator, Station }
 import ./units { ClockHour }
-import ./validity { is_serviced, is_valid, power_of, starts, treats_well }
+import ./validity { is_serviced, is_valid }
 
 pub spec fn are_limits_of(limits: Limits, generator: Generator, first: ClockHour) -> Bool {
   limits.rating == generator.rating_kw
@@ -108,12 +108,6 @@ pub proof fn valid_harms_no_machine(
     }
   } by {
     serviced_when_due(rules.machines[machine], station.generators[machine], forecast[0].time, hour)
-    prove treats_well(rules, schedule, machine, hour)
-    prove every start in 0..hour {
-      starts(rules, schedule, machine, start)
-        == (is_on(station, schedule, machine, start)
-          and not is_on(station, schedule, machine, start - 1))
-    }
   }
 }
 

@@ -2,7 +2,7 @@
 // the forecast, and calls none of the code in report.stet.
 import printf
 import ./fuel { Usage, start_fuel }
-import ./lineup { Lineup, Machine, has, machine_count }
+import ./lineup { Machine, machine_count }
 import ./report { Report, Shortfall }
 import ./station_rules { are_rules_of, is_due, is_on, valid_harms_no_machine }
 import ./units { Kw, Litres }
