@@ -8,6 +8,7 @@
    is only valid if each hour is covered, or is as nearly covered as the machines' rules allow.
 3. **What if a running machine is due for maintenance before its minimum time is up?** No schedule
    can keep both rules, so the command refuses the input and leaves that choice to the technician.
+   It does so even if that maintenance begins after the forecast ends.
 
 ## Rules that must always hold
 1. In every hour the running generators cover the load plus the reserve, or I'm told by how much
@@ -28,7 +29,9 @@
 - A shortfall comes out of the reserve first, and the report says how much load is left to shed.
 - The boiler can make up any amount of heat, and costs nothing to start. Spare heat isn't stored.
 - Each machine's fuel and the boiler's are rounded to 0.01 L in each hour, so the hours add up to
-  the total.
+  the total. Each machine's waste heat is rounded to 0.1 kW.
+- A machine that runs right up to its maintenance shows STOP in the first hour of it, and `maint`
+  after that.
 - The old module runs the smallest set of machines that covers the load and the reserve, and steps
   down only when they're within 90% of a smaller set's rating. It leaves out a machine that's in
   maintenance in that hour, and knows nothing of minimum times.

@@ -58,23 +58,52 @@ Time and memory grow with the forecast's length times the product of the three m
 
 A schedule is *valid* if no machine runs during its maintenance, stops before its minimum time or
 starts too near maintenance to finish it, and each hour's load and reserve are covered as fully as
-any such schedule could cover them. src/validity.stet says that exactly. For every input that the
-command accepts and finishes:
+any such schedule could cover them. src/validity.stet says that exactly, src/station_rules.stet ties
+it to the station's figures and clock times, and src/wording.stet says what has to be printed.
 
-- The chosen schedule is valid.
-- No valid schedule burns less, going by each hour's figures for running fuel and the boiler.
-- The old schedule is called invalid exactly when it is. A valid one is replaced only by one that
-  burns less.
-- Both totals are the same sum of running, starting and boiler fuel.
-- The list of shortfalls has every hour that's short, with its amount, and no other hour.
+These hold for every station and forecast that have been read, if the command finishes.
 
-## What's only tested
+**The schedule**
+- The chosen schedule is valid, by the station's own ratings, reserve, maintenance, minimum times
+  and hours already run.
+- No valid schedule burns less. A start costs that machine's own starting fuel. Running fuel is what
+  the C module answered for that station, those machines and that hour's load. The boiler burns what
+  that hour's missing heat takes, to the nearest 0.01 L.
+- The old schedule is the C module's answers, when it's told each hour's load, the machines that ran
+  in the hour before and those in maintenance.
+- The old schedule is judged invalid exactly when it is, and the fault that's found is a real one,
+  in the first hour that has any. A valid one is replaced only by one that burns less.
+- The station is refused exactly when a running machine has maintenance inside what's left of its
+  minimum time. No schedule could then keep both rules until that time is up.
 
-The proofs begin after the files are read, and end before the text is laid out. So these are only
-tested: reading the files, carrying their figures and maintenance times over to the search, each
-hour's boiler fuel, the replay of the old switching, the reason given for an invalid old schedule,
-and the printing. Nothing is proved of the C code. It's tested, and its answers are checked on every
-call to be a real set of machines, or amounts that aren't negative.
+**The report**
+- It has a row for each hour, in order, with the right time, load, shortfall and fuel, and each
+  machine's word in the column that has its name.
+- Acting on each START and STOP runs exactly the chosen schedule, and `run` means that a machine
+  stays on. In an hour of maintenance its word is STOP or `maint`, and it's `maint` in no other.
+- Both totals are the same sum of running, starting and boiler fuel, and each part is right.
+- Each hour that's short is listed once, in order, with its amount and the load to shed, and no
+  other hour is. It says that every hour is covered only if that's so.
+- The exit code is 0 only if the report was written and every hour is covered, and 1 only if it was
+  written and some hour is short. It's 3 only if writing failed. It's 2 only if a file couldn't be
+  read or parsed, or the station was refused as above, and then no schedule is printed. This leaves
+  out `--help` and a wrong command line.
 
-The tests also compare the plan with a separate model that tries every schedule of four hours, and
-check the rules against the printed schedule for a year.
+## Where the proofs stop
+
+These are only tested:
+- Reading and parsing the two files, the command line, and the error messages.
+- The C code and its glue. The proofs take its figures for fuel and heat as they come.
+- Laying the cells out in columns, which a library does, and the headings other than the machines'.
+- The hourly table's "Old module" column, and the sentence that compares the two schedules.
+- That the command finishes without a panic, and its time and memory. For that reason `stet prove`
+  lists `Search.state_at` as assumed to return. The search makes that same call itself.
+
+These are checked on every run: the forecast's rows are consecutive hours, the input's figures are
+in range, and each answer of the C module is a real set of machines, or amounts that aren't
+negative.
+
+The tests compare the command's report and exit code with a separate model, src/model.tests, which
+has its own old switching and reads curves that bend. It tries every schedule of six hours, and
+searches forward for forecasts of up to a week. Another model checks which of all the schedules of
+four hours are valid, and a script checks the rules against the printed schedule for a year.
