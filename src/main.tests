@@ -1,6 +1,6 @@
 // These tests run the real main on a simulated machine.
 import server/scenarios { CommandResult, run_command, start_command, write_file }
-import ./model { World, draw_world, is_on, kw_text, litres_text, names, time_text }
+import ./model { Engine, Hour, World, draw_world, is_on, kw_text, litres_text, names, time_text }
 
 const example_station: [u8] = embed "../example/station.json"
 const example_forecast: [u8] = embed "../example/forecast.csv"
@@ -221,4 +221,54 @@ test "the report has the best schedule for any length up to a week" (seed: Int, 
   with_example(
     () => _ = expect_right_report(draw_world(seed, 1 + extra_hours % 168), tries_all: false)
   )
+}
+
+// The technician can't move the maintenance, so changes the figure that a refusal names, an hour at
+// a time, until a schedule is printed.
+fn schedule_as_advised(take world: World) -> List<Int> {
+  write_file("forecast.csv", world.forecast_file())
+  loop {
+    write_file("station.json", world.station_file())
+    result = schedule()
+    if result.exit_code != 2 { return read_schedule(world, result.stdout) }
+
+    number = names.find_where(name => result.stderr.contains(name)) else panic("{result.stderr}")
+    edit engine = world.engines[number]
+    change = if result.stderr.contains("raise its") { 1 } else { -1 }
+    if result.stderr.contains("min_run_hours") {
+      engine.minimum += change
+    } else {
+      expect result.stderr.contains("running_for_hours")
+      engine.running_for = engine.running_for.map(hours => hours + change)
+    }
+  }
+}
+
+test "after a refusal's advice is taken, the next run still lasts its minimum time" with scenarios {
+  small = Engine {
+    rating: 600,
+    fuel: [200, 500, 800, 1100, 1400],
+    heat: [0, 0, 0, 0, 0],
+    start_fuel: 500,
+    minimum: 1,
+    running_for: none,
+    jobs: [],
+  }
+
+  // It has just started, is serviced in the second hour, and is needed for one peak after that.
+  large = Engine {
+    ..small,
+    rating: 2000,
+    fuel: [800, 1800, 2800, 3800, 4800],
+    minimum: 4,
+    running_for: 0,
+    jobs: [(1, 2)],
+  }
+
+  hours = [400, 400, 1800, 100, 100, 100, 100, 100, 100].map(load => Hour { load, heat: 0 })
+  world = World { engines: [small, small, large], hours, reserve: 0, boiler_rate: 0 }
+  with_example(() => {
+    expect schedule_as_advised(world).map(set => is_on(set, 2))
+      == [true, false, true, true, true, true, false, false, false]
+  })
 }
