@@ -272,3 +272,26 @@ test "after a refusal's advice is taken, the next run still lasts its minimum ti
       == [true, false, true, true, true, true, false, false, false]
   })
 }
+
+test "taking a refusal's advice harms only the run that was under way" with scenarios {
+  set_time_limit(120s)
+  hour_count = 24
+  worlds = List
+    .filled_by(400, seed => draw_world(seed, hour_count))
+    .filter(world => world.engines.any(engine => engine.is_trapped()))
+  expect worlds.size >= 20
+
+  with_example(() => {
+    for world in worlds {
+      chosen = schedule_as_advised(world)
+      for number, engine in world.engines {
+        for hour, set in chosen {
+          if not is_on(set, number) { continue }
+          expect not engine.is_serviced(hour)
+          if is_on(world.set_before(chosen, hour), number) { continue }
+          expect chosen[hour..].first_items(engine.minimum).all(later => is_on(later, number))
+        }
+      }
+    }
+  })
+}

@@ -27,6 +27,11 @@ pub fn Engine.is_serviced(self, hour: Int) -> Bool {
   @jobs.any(((from, until)) => from <= hour < until)
 }
 
+// It's running, and is due for maintenance before it may stop.
+pub fn Engine.is_trapped(self) -> Bool {
+  @running_for is some(hours) and any hour in 0..@minimum - hours { @is_serviced(hour) }
+}
+
 pub fn World.first_set(self) -> Int {
   [0, 1, 2].sum(number => if @engines[number].running_for is none { 0 } else { 1 << number })
 }
