@@ -8,7 +8,8 @@
    is only valid if each hour is covered, or is as nearly covered as the machines' rules allow.
 3. **What if a running machine is due for maintenance before its minimum time is up?** No schedule
    can keep both rules, so the command refuses the input and leaves that choice to the technician.
-   It does so even if that maintenance begins after the forecast ends.
+   It does so even if that maintenance begins after the forecast ends. It advises moving the
+   maintenance, or raising `running_for_hours`, which cuts that run short and no other.
 
 ## Rules that must always hold
 1. In every hour the running generators cover the load plus the reserve, or I'm told by how much

@@ -53,7 +53,7 @@ test "bad input is refused, with the name of its file" with scenarios {
     write_file("forecast.csv", "{header}2027-06-22 08:00,50,0\n")
     expect schedule() == refused(
       "station.json: Gentoo is running, and its maintenance begins before its minimum time is up"
-        + ". Move the maintenance, or lower its min_run_hours"
+        + ". Move the maintenance, or raise its running_for_hours to cut only this run short"
     )
 
     write_file("station.json", "[]")

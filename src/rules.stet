@@ -21,7 +21,7 @@ pub data Conflict { name: Name }
 pub Conflict is Shown {
   fn text(self) -> Text {
     problem = "{@name} is running, and its maintenance begins before its minimum time is up"
-    "{problem}. Move the maintenance, or lower its min_run_hours"
+    "{problem}. Move the maintenance, or raise its running_for_hours to cut only this run short"
   }
 }
 
