@@ -55,3 +55,9 @@ test "a minimum time may be longer than the forecast" {
 test "nothing runs if nothing is needed" {
   expect search(Station { ..unequal_station(), reserve_kw: 0 }, [0, 0]) == [0, 0]
 }
+
+test "ten days are scheduled quickly if no run can end within them" {
+  var station = unequal_station()
+  for edit generator in station.generators { generator.min_run_hours = 240 }
+  expect search(station, List.filled<Power>(240, 80)) == List.filled<Lineup>(240, 2)
+}
