@@ -152,6 +152,9 @@ const dead_end: u8 = lineup_count
 fn Search.choices(self) -> List<List<u8>> {
   claim result.size == @stages.size
   claim every hour in 0..result.size { @has_best(hour, result[hour]) }
+  claim every lineups in result {
+    lineups.size <= @most_holds(0) * @most_holds(1) * @most_holds(2)
+  }
 
   var choices = List.filled(@stages.size, List<u8>())
   var later = List.filled<Litres?>(@state_count(), Litres.units(0))

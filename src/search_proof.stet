@@ -70,6 +70,13 @@ spec fn Search.exact_state_count(self) -> Int {
   (@spans[0] + 1) * (@spans[1] + 1) * (@spans[2] + 1)
 }
 
+// The most cases of one machine that an hour has to tell apart. It's stopped, free to stop, held to
+// the end of the forecast, or held until some earlier hour. There are few such hours if the minimum
+// time is short, and few again if it's near the forecast's length or beyond it.
+spec fn Search.most_holds(self, machine: Machine) -> Int {
+  3 + min(@spans[machine], max(@stages.size - @spans[machine], 0))
+}
+
 proof fn least_is_a_bound(search: Search, hour: Int, state: State, lineup: Lineup, limit: Int) {
   require lineup < limit <= lineup_count
   decreases limit
