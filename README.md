@@ -50,9 +50,9 @@ The **forecast** is CSV with a row for each hour, in order, and the columns `tim
 | `running_for_hours` | The whole hours that it has run when the forecast begins. Leave it out if it's stopped |
 | `maintenance` | Optional. A list of `from` and `until` times. It's free again at `until` |
 
-Time and memory grow with the forecast's length times the product of the three minimum times. With
-24 hours for each machine, a week takes 0.05 s and a year 2 s. With 168 hours for each, a week takes
-11 s and 900 MB.
+The search is slowest when all three minimum times are about half the forecast's length. Then a week
+takes 0.4 s and 35 MB, and two weeks take 5 s and 450 MB. A longer forecast needs shorter minimum
+times: a year takes 2 s with 24 hours for each machine, but a month takes 30 s and 2.2 GB with 168.
 
 ## What's proved
 
@@ -96,8 +96,7 @@ These are only tested:
 - The C code and its glue. The proofs take its figures for fuel and heat as they come.
 - Laying the cells out in columns, which a library does, and the headings other than the machines'.
 - The hourly table's "Old module" column, and the sentence that compares the two schedules.
-- That the command finishes without a panic, and its time and memory. For that reason `stet prove`
-  lists `Search.state_at` as assumed to return. The search makes that same call itself.
+- That the command finishes without a panic, and its time and memory.
 
 These are checked on every run: the forecast's rows are consecutive hours, the input's figures are
 in range, and each answer of the C module is a real set of machines, or amounts that aren't

@@ -18,7 +18,7 @@ import ./validity {
 }
 
 // For each machine, 0 if it's stopped. Otherwise it ran in the hour before, and the number is how
-// many hours it's committed to, counting that one. So at 1 it's free to stop.
+// many hours of the forecast it's committed to, counting that one. So at 1 it's free to stop.
 type Hold = Int where it >= 0
 type State = [Hold; machine_count]
 
@@ -33,9 +33,15 @@ data Search {
   stages: List<Stage>,
   // The fuel to go from one lineup to another.
   starting: [[Litres; lineup_count]; lineup_count],
-  // The minimum times. One that's longer than the forecast binds no more than its length does.
-  spans: [MinHours; machine_count],
+  min_hours: [MinHours; machine_count],
 }
+
+// Numbers the holds that one machine can have in one hour: 0, 1 and then a range. The `skipped`
+// holds between them would need a start before the forecast.
+data Axis { skipped: Size, size: Int } where size >= 2
+
+// Numbers the states of one hour.
+data Grid { axes: [Axis; machine_count] }
 
 // The best lineup for an hour, and the fuel from then to the end of the forecast.
 data Choice { lineup: Lineup, fuel: Litres }
@@ -68,23 +74,50 @@ fn Search.of(rules: Rules, table: FuelTable) -> Search {
   claim result.models(rules, table)
 
   flat_out = rules.flat_out()
-  longest_span = max(rules.hour_count(), 1)
   Search {
     stages: List.filled_by(flat_out.size, hour => Stage.of(rules, table, hour, flat_out[hour])),
     starting: per_lineup(before => per_lineup(after => table.starting(before, after))),
-    spans: per_machine(machine => min(rules.machines[machine].min_hours, longest_span)),
+    min_hours: per_machine(machine => rules.machines[machine].min_hours),
   }
 }
 
-fn Search.state_count(self) -> Int { (@spans[0] + 1) * (@spans[1] + 1) * (@spans[2] + 1) }
-
-fn Search.index_of(self, state: State) -> Int {
-  (state[0] * (@spans[1] + 1) + state[1]) * (@spans[2] + 1) + state[2]
+// The hold that a start in this hour leads to. All the runs that outlast the forecast share one.
+fn Search.span(self, hour: Size, machine: Machine) -> Hold {
+  max(min(@min_hours[machine], @stages.size - hour), 1)
 }
 
-fn Search.state_at(self, index: Int) -> State {
-  row = index / (@spans[2] + 1)
-  [row / (@spans[1] + 1), row % (@spans[1] + 1), index % (@spans[2] + 1)]
+// The shortest hold above 1 is from a start in hour 0, and the longest from one in the hour before.
+fn Search.axis(self, hour: Size, machine: Machine) -> Axis {
+  skipped = max(@span(0, machine) - hour - 1, 0)
+  Axis { skipped, size: @span(max(hour - 1, 0), machine) - skipped + 1 }
+}
+
+fn Search.grid(self, hour: Size) -> Grid {
+  Grid { axes: per_machine(machine => @axis(hour, machine)) }
+}
+
+fn Axis.index_of(self, hold: Hold) -> Int {
+  if hold <= 1 { hold } else { hold - @skipped }
+}
+
+fn Axis.hold_at(self, index: Size) -> Hold {
+  if index <= 1 { index } else { index + @skipped }
+}
+
+fn Grid.size(self) -> Int { @axes[0].size * @axes[1].size * @axes[2].size }
+
+fn Grid.index_of(self, state: State) -> Int {
+  row = @axes[0].index_of(state[0]) * @axes[1].size + @axes[1].index_of(state[1])
+  row * @axes[2].size + @axes[2].index_of(state[2])
+}
+
+fn Grid.state_at(self, index: Size) -> State {
+  row = index / @axes[2].size
+  [
+    @axes[0].hold_at(row / @axes[1].size),
+    @axes[1].hold_at(row % @axes[1].size),
+    @axes[2].hold_at(index % @axes[2].size),
+  ]
 }
 
 // A run that began before the forecast is held to its minimum by the stages, and not by the state.
@@ -94,12 +127,12 @@ fn initial_state(running: Lineup) -> State {
 
 fn running_in(state: State) -> Lineup { lineup_where(machine => state[machine] > 0) }
 
-fn Search.state_after(self, state: State, lineup: Lineup) -> State {
+fn Search.state_after(self, hour: Size, state: State, lineup: Lineup) -> State {
   per_machine(machine => {
     if not has(lineup, machine) {
       0
     } else if state[machine] == 0 {
-      @spans[machine]
+      @span(hour, machine)
     } else {
       max(state[machine] - 1, 1)
     }
@@ -118,8 +151,9 @@ fn Stage.allows_change(self, state: State, lineup: Lineup) -> Bool {
 
 // `later` has the least fuel from the next hour on, for each state. Like it, the result is none for
 // a dead end, such as having stopped a machine that's needed when it can no longer be started.
-fn Search.best_choice(self, hour: Int, state: State, later: [Litres?]) -> Choice? {
-  proved require 0 <= hour < @stages.size and @fits(state) and @has_least(hour + 1, later)
+fn Search.best_choice(self, hour: Size, state: State, next: Grid, later: [Litres?]) -> Choice? {
+  proved require hour < @stages.size and @grid(hour).has(state)
+  proved require next == @grid(hour + 1) and @has_least(hour + 1, later)
   claim same_fuel(result?.fuel, @least(hour, state))
   claim if result is some(choice) { @is_best(hour, state, choice.lineup) }
 
@@ -132,11 +166,11 @@ fn Search.best_choice(self, hour: Int, state: State, later: [Litres?]) -> Choice
       same_fuel(choice.fuel, @least_with(hour, state, choice.lineup))
     }
 
-    proof index_leads_back(self, @state_after(state, lineup))
+    proof index_leads_back(next, @state_after(hour, state, lineup))
 
     this_hour = stage.fuel[lineup] else continue
     if not stage.allows_change(state, lineup) { continue }
-    rest = later[@index_of(@state_after(state, lineup))] else continue
+    rest = later[next.index_of(@state_after(hour, state, lineup))] else continue
     fuel = @starting[before][lineup] + this_hour + rest
     if best is some(so_far) and so_far.fuel <= fuel { continue }
     best = Choice { lineup, fuel }
@@ -152,24 +186,26 @@ const dead_end: u8 = lineup_count
 fn Search.choices(self) -> List<List<u8>> {
   claim result.size == @stages.size
   claim every hour in 0..result.size { @has_best(hour, result[hour]) }
-  claim every lineups in result {
-    lineups.size <= @most_holds(0) * @most_holds(1) * @most_holds(2)
-  }
+  claim every lineups in result { lineups.size <= @most_states() }
 
   var choices = List.filled(@stages.size, List<u8>())
-  var later = List.filled<Litres?>(@state_count(), Litres.units(0))
+  var later = List.filled<Litres?>(@grid(@stages.size).size(), Litres.units(0))
   for hour in reverse 0..@stages.size {
     // `later` has each state's least fuel for the hours that are done.
     invariant @has_least(hour, later)
 
-    var lineups = List.filled(later.size, dead_end), fuel = List.filled<Litres?>(later.size, none)
-    for index in 0..later.size {
+    proof grid_is_small(self, hour)
+
+    grid = @grid(hour)
+    next = @grid(hour + 1)
+    var lineups = List.filled(grid.size(), dead_end), fuel = List.filled<Litres?>(grid.size(), none)
+    for index in 0..grid.size() {
       invariant every done in 0..index {
-        same_fuel(fuel[done], @least(hour, @state_at(done)))
-          and @is_best(hour, @state_at(done), lineups[done])
+        same_fuel(fuel[done], @least(hour, grid.state_at(done)))
+          and @is_best(hour, grid.state_at(done), lineups[done])
       }
 
-      best = @best_choice(hour, @state_at(index), later) else continue
+      best = @best_choice(hour, grid.state_at(index), next, later) else continue
       lineups[index] = u8(best.lineup)
       fuel[index] = best.fuel
     }
@@ -204,15 +240,16 @@ pub fn cheapest(rules: Rules, table: FuelTable) -> List<Lineup> {
     invariant search.least(hour, state) is not none
 
     prove search.has_best(hour, lineups)
-    proof index_leads_back(search, state)
+    grid = search.grid(hour)
+    proof index_leads_back(grid, state)
 
     // So the panic below can't happen.
-    prove lineups[search.index_of(state)] != dead_end
+    prove lineups[grid.index_of(state)] != dead_end
 
-    lineup = Lineup.of(lineups[search.index_of(state)])
+    lineup = Lineup.of(lineups[grid.index_of(state)])
       else panic("running flat out is always valid, so some schedule is")
     schedule.push(lineup)
-    state = search.state_after(state, lineup)
+    state = search.state_after(hour, state, lineup)
   }
 
   proof best_steps_are_best(search, rules, table, schedule, schedule.size)

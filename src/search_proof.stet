@@ -4,8 +4,10 @@ part of search
 // exactly if the search allows each of its steps, so `least` is a bound on every valid schedule,
 // and a schedule that always takes the best step is valid and meets that bound.
 
-spec fn Search.fits(self, state: State) -> Bool {
-  0 <= state[0] <= @spans[0] and 0 <= state[1] <= @spans[1] and 0 <= state[2] <= @spans[2]
+spec fn Axis.has(self, hold: Hold) -> Bool { hold <= 1 or 2 <= hold - @skipped < @size }
+
+spec fn Grid.has(self, state: State) -> Bool {
+  @axes[0].has(state[0]) and @axes[1].has(state[1]) and @axes[2].has(state[2])
 }
 
 // The fuel for one hour, or none if the search doesn't allow that step.
@@ -17,14 +19,14 @@ spec fn Search.step(self, hour: Int, state: State, lineup: Lineup) -> Int? {
 }
 
 // The least fuel from this hour to the end.
-spec fn Search.least(self, hour: Int, state: State) -> Int? {
+spec fn Search.least(self, hour: Size, state: State) -> Int? {
   decreases (@stages.size - hour, lineup_count + 2)
 
   if hour >= @stages.size { 0 } else { @least_below(hour, state, lineup_count) }
 }
 
 // The same, if this hour's lineup is below `limit`.
-spec fn Search.least_below(self, hour: Int, state: State, limit: Int) -> Int? {
+spec fn Search.least_below(self, hour: Size, state: State, limit: Int) -> Int? {
   decreases (@stages.size - hour, limit + 1)
 
   if hour >= @stages.size or limit <= 0 or limit > lineup_count { return none }
@@ -34,50 +36,60 @@ spec fn Search.least_below(self, hour: Int, state: State, limit: Int) -> Int? {
 }
 
 // The same, if this hour's lineup is `lineup`.
-spec fn Search.least_with(self, hour: Int, state: State, lineup: Lineup) -> Int? {
+spec fn Search.least_with(self, hour: Size, state: State, lineup: Lineup) -> Int? {
   decreases (@stages.size - hour, 0)
 
   if hour >= @stages.size { return none }
-  (try @step(hour, state, lineup)) + (try @least(hour + 1, @state_after(state, lineup)))
+  (try @step(hour, state, lineup)) + (try @least(hour + 1, @state_after(hour, state, lineup)))
 }
 
 spec fn same_fuel(litres: Litres?, units: Int?) -> Bool {
   if litres is some(fuel) { units is some(exact) and exact == fuel.units } else { units is none }
 }
 
-spec fn Search.is_best(self, hour: Int, state: State, choice: Int) -> Bool {
+spec fn Search.is_best(self, hour: Size, state: State, choice: Int) -> Bool {
   least = @least(hour, state) else return choice == dead_end
   0 <= choice < lineup_count and @least_with(hour, state, choice) is some(fuel) and fuel == least
 }
 
-spec fn Search.has_least(self, hour: Int, fuel: [Litres?]) -> Bool {
-  fuel.size == @exact_state_count()
-    and every index in 0..fuel.size { same_fuel(fuel[index], @least(hour, @state_at(index))) }
+spec fn Search.has_least(self, hour: Size, fuel: [Litres?]) -> Bool {
+  fuel.size == @grid(hour).exact_size() and every index in 0..fuel.size {
+    same_fuel(fuel[index], @least(hour, @grid(hour).state_at(index)))
+  }
 }
 
-spec fn Search.has_best(self, hour: Int, lineups: [u8]) -> Bool {
-  lineups.size == @exact_state_count()
-    and every index in 0..lineups.size { @is_best(hour, @state_at(index), lineups[index]) }
+spec fn Search.has_best(self, hour: Size, lineups: [u8]) -> Bool {
+  lineups.size == @grid(hour).exact_size() and every index in 0..lineups.size {
+    @is_best(hour, @grid(hour).state_at(index), lineups[index])
+  }
 }
 
-proof fn index_leads_back(search: Search, state: State) {
-  require search.fits(state), search.exact_state_count() <= Int.max_value()
-  claim 0 <= search.index_of(state) < search.exact_state_count()
-  claim search.state_at(search.index_of(state)) == state
+proof fn index_leads_back(grid: Grid, state: State) {
+  require grid.has(state), grid.exact_size() <= Size.largest()
+  claim 0 <= grid.index_of(state) < grid.exact_size()
+  claim grid.state_at(grid.index_of(state)) == state
 }
 
-spec fn Search.exact_state_count(self) -> Int {
-  (@spans[0] + 1) * (@spans[1] + 1) * (@spans[2] + 1)
-}
+spec fn Grid.exact_size(self) -> Int { @axes[0].size * @axes[1].size * @axes[2].size }
 
 // The most cases of one machine that an hour has to tell apart. It's stopped, free to stop, held to
 // the end of the forecast, or held until some earlier hour. There are few such hours if the minimum
 // time is short, and few again if it's near the forecast's length or beyond it.
 spec fn Search.most_holds(self, machine: Machine) -> Int {
-  3 + min(@spans[machine], max(@stages.size - @spans[machine], 0))
+  3 + min(@min_hours[machine], max(@stages.size - @min_hours[machine], 0))
 }
 
-proof fn least_is_a_bound(search: Search, hour: Int, state: State, lineup: Lineup, limit: Int) {
+spec fn Search.most_states(self) -> Int { @most_holds(0) * @most_holds(1) * @most_holds(2) }
+
+proof fn grid_is_small(search: Search, hour: Size) {
+  claim search.grid(hour).exact_size() <= search.most_states()
+
+  prove every machine in 0..machine_count {
+    search.grid(hour).axes[machine].size <= search.most_holds(machine)
+  }
+}
+
+proof fn least_is_a_bound(search: Search, hour: Size, state: State, lineup: Lineup, limit: Int) {
   require lineup < limit <= lineup_count
   decreases limit
   claim if search.least_with(hour, state, lineup) is some(fuel) {
@@ -116,7 +128,7 @@ spec fn prices(fuel: Litres?, rules: Rules, burn: Burn, hour: Int, lineup: Lineu
 
 spec fn Search.models(self, rules: Rules, table: FuelTable) -> Bool {
   @stages.size == rules.needs.size
-    and @has_spans_of(rules)
+    and @has_minimums_of(rules)
     and (every hour in 0..@stages.size { @stages[hour].models(rules, table, hour) })
     and every before in 0..lineup_count {
       every after in 0..lineup_count {
@@ -125,18 +137,16 @@ spec fn Search.models(self, rules: Rules, table: FuelTable) -> Bool {
     }
 }
 
-spec fn Search.has_spans_of(self, rules: Rules) -> Bool {
-  every machine in 0..machine_count {
-    @spans[machine] == min(rules.machines[machine].min_hours, max(rules.needs.size, 1))
-  }
+spec fn Search.has_minimums_of(self, rules: Rules) -> Bool {
+  every machine in 0..machine_count { @min_hours[machine] == rules.machines[machine].min_hours }
 }
 
 // The state that these hours of a schedule lead to.
 spec fn Search.reached(self, rules: Rules, done: [Lineup]) -> State {
-  claim @fits(result)
+  claim @grid(done.size).has(result)
 
   last = done.last() else return initial_state(rules.initial_lineup())
-  @state_after(@reached(rules, done[..done.size - 1]), last)
+  @state_after(done.size - 1, @reached(rules, done[..done.size - 1]), last)
 }
 
 spec fn is_sound_until(rules: Rules, schedule: [Lineup], hours: Int) -> Bool {
@@ -153,19 +163,23 @@ proof fn state_counts_down(
   machine: Machine,
   hour: Int,
 ) {
-  require search.has_spans_of(rules), 0 <= hour <= schedule.size
+  require search.has_minimums_of(rules), 0 <= hour <= schedule.size
   require is_sound_until(rules, schedule, hour)
   decreases hour
 
   spec held = search.reached(rules, schedule[..hour])[machine]
-  spec span = search.spans[machine]
+  spec minimum = search.min_hours[machine]
   claim (held > 0) == runs(rules, schedule, machine, hour - 1)
   claim every start in 0..hour {
-    if starts(rules, schedule, machine, start) { start + span - hour < max(held, 1) }
+    if starts(rules, schedule, machine, start) {
+      min(start + minimum, search.stages.size) - hour < max(held, 1)
+    }
   }
 
   claim if held > 1 {
-    hour + held > span and starts(rules, schedule, machine, hour + held - 1 - span)
+    any start in 0..hour {
+      starts(rules, schedule, machine, start) and hour + held - 1 <= start + minimum
+    }
   }
 
   if hour > 0 {
@@ -180,7 +194,9 @@ proof fn change_is_the_rule(
   machine: Machine,
   hour: Int,
 ) {
-  require search.has_spans_of(rules), 0 <= hour < schedule.size, schedule.size == rules.needs.size
+  require search.has_minimums_of(rules),
+    0 <= hour < schedule.size,
+    schedule.size == search.stages.size
   require is_sound_until(rules, schedule, hour)
 
   spec held = search.reached(rules, schedule[..hour])[machine]
@@ -216,7 +232,7 @@ proof fn step_is_the_rule(
   }
 
   claim search.reached(rules, schedule[..hour + 1])
-    == search.state_after(search.reached(rules, schedule[..hour]), schedule[hour])
+    == search.state_after(hour, search.reached(rules, schedule[..hour]), schedule[hour])
 
   change_is_the_rule(search, rules, schedule, 0, hour)
   change_is_the_rule(search, rules, schedule, 1, hour)
