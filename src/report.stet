@@ -47,9 +47,9 @@ pub fn Report.shortfalls(self) -> List<Shortfall> {
 
 pub fn Report.text(self) -> Text {
   proved require is_consistent(self)
-  claim last Report.hourly_table(_) returned hourly
-    and last Report.totals_table(_) returned totals
-    and last Report.verdict_line(_) returned verdict
+  claim last Report.hourly_table(self) returned hourly
+    and last Report.totals_table(self) returned totals
+    and last Report.verdict_line(self) returned verdict
     and result == hourly + "\n" + totals + "\n" + verdict + "\n" + cover_words(self, @shortfalls())
 
   sections: List<Text> = [
