@@ -12,7 +12,13 @@ pub type Fuel = Litres where 0 <= it <= 100_000
 pub data ClockHour { date: time.Date, hour: time.Hour }
 
 pub ClockHour is Shown {
-  fn text(self) -> Text { "{@date} {@hour.zero_pad(2)}:00" }
+  fn text(self) -> Text {
+    // The report's claims rely on this for every time that's printed.
+    claim result.size == 16 and time.Date.parse(result.bytes[..10]) == @date
+    claim result.bytes[11..13].parse_digits(10) == @hour and result.ends_with(":00")
+
+    "{@date} {@hour.zero_pad(2)}:00"
+  }
 }
 
 pub ClockHour is FromText {
