@@ -9,7 +9,17 @@
 3. **What if a running machine is due for maintenance before its minimum time is up?** No schedule
    can keep both rules, so the command refuses the input and leaves that choice to the technician.
    It does so even if that maintenance begins after the forecast ends. It advises moving the
-   maintenance, or raising `running_for_hours`, which cuts that run short and no other.
+   maintenance, or raising `running_for_hours`, which cuts that run short and no other. The
+   alternative is to print a schedule that stops it for the maintenance, with a warning.
+4. **Should the first hour of maintenance always be marked?** A machine that runs right up to it
+   shows STOP there, and `maint` after that. So a one-hour job may not show in the schedule at all.
+   The alternative is a word for both, such as `STOP/maint`.
+5. **Should a forecast whose last line has no line break be refused?** It's accepted, as CSV allows.
+   But a file that was cut short inside its last number looks the same, so 110 kW can be planned
+   for as 11. Refusing it would also refuse some hand-written files.
+6. **Will a forecast of more than two weeks ever have minimum times of several days?** SPEC.md says
+   "several days", so the search is exact and has no limit. That case can use up the memory
+   (README.md has figures). The alternatives are to refuse it, or to settle for a near-best answer.
 
 ## Rules that must always hold
 1. In every hour the running generators cover the load plus the reserve, or I'm told by how much
@@ -31,8 +41,8 @@
 - The boiler can make up any amount of heat, and costs nothing to start. Spare heat isn't stored.
 - Each machine's fuel and the boiler's are rounded to 0.01 L in each hour, so the hours add up to
   the total. Each machine's waste heat is rounded to 0.1 kW.
-- A machine that runs right up to its maintenance shows STOP in the first hour of it, and `maint`
-  after that.
+- `running_for_hours` is taken to be true of the forecast's first hour, whatever its date, so it has
+  to be brought up to date with each new forecast.
 - The old module runs the smallest set of machines that covers the load and the reserve, and steps
   down only when they're within 90% of a smaller set's rating. It leaves out a machine that's in
   maintenance in that hour, and knows nothing of minimum times.
@@ -41,4 +51,6 @@
   0 to 100,000, which keeps the C arithmetic from overflowing, and the boiler's rate up to 100.
 - An unknown field in the station file is refused, and so are two generators with one name. Names
   count as one if they differ only in case, in spaces at either end, in how an accent was typed or
-  in which control characters they have. Extra columns in the forecast are ignored.
+  in having one control character for another. Other look-alikes, such as a no-break space for a
+  space, count as two.
+- Extra columns in the forecast are ignored.

@@ -35,7 +35,8 @@ The load and the reserve are covered in every hour.
 
 A START or a STOP is at the beginning of its hour, `maint` is maintenance, and "Engines L" includes
 starting fuel. The exit code is 0 if every hour is covered, 1 if the schedule has a shortfall, 2 for
-bad input and 3 if output was lost.
+bad input or a missing main.foreign, and 3 if output was lost. A panic gives 101, and running out of
+memory 102.
 
 The **forecast** is CSV with a row for each hour, in order, and the columns `time`, `load_kw` and
 `heat_kw`. The **station** is JSON, with `reserve_kw`, `boiler_litres_per_kwh` and three
@@ -87,7 +88,7 @@ These hold for every station and forecast that have been read, if the command fi
 - The exit code is 0 only if the report was written and every hour is covered, and 1 only if it was
   written and some hour is short. It's 3 only if writing failed. It's 2 only if a file couldn't be
   read or parsed, or the station was refused as above, and then no schedule is printed. This leaves
-  out `--help` and a wrong command line.
+  out `--help`, a wrong command line and a missing main.foreign.
 
 ## Where the proofs stop
 
