@@ -76,6 +76,169 @@ test "a forecast that skips an hour is refused, with the hour" with scenarios {
   })
 }
 
+// The next tests are the owner's cases, all on one day. They use the example's three machines, and
+// each argument here is the further fields of one.
+fn station_with(adelie: Str = "", gentoo: Str = "", emperor: Str = "") -> Text {
+  """
+    \{"reserve_kw": 10, "boiler_litres_per_kwh": 0.115, "generators": [
+      \{"name": "Adelie", "rating_kw": 60, "litres_per_hour": [2.4, 5.7, 9.4, 13.3, 17.6],
+       "heat_kw": [8, 20, 33, 47, 62], "start_litres": 1.5, "min_run_hours": 3{adelie}},
+      \{"name": "Gentoo", "rating_kw": 100, "litres_per_hour": [3.9, 9.1, 15.0, 21.2, 28.1],
+       "heat_kw": [13, 32, 53, 75, 99], "start_litres": 3, "min_run_hours": 4{gentoo}},
+      \{"name": "Emperor", "rating_kw": 160, "litres_per_hour": [6.5, 14.6, 23.6, 33.2, 43.9],
+       "heat_kw": [19, 47, 78, 111, 147], "start_litres": 6, "min_run_hours": 6{emperor}}]}
+    """
+}
+
+fn running_for(hours: Int) -> Text { ", \"running_for_hours\": {hours}" }
+
+fn job(from: Str, until: Str) -> Text {
+  ", \"maintenance\": [\{\"from\": \"2027-06-22 {from}\", \"until\": \"2027-06-22 {until}\"}]"
+}
+
+fn forecast_from(first_hour: Int, loads: [Int]) -> Text {
+  var text = "{header}"
+  for row, load in loads {
+    text.add("2027-06-22 {(first_hour + row).zero_pad(2)}:00,{load},60\n")
+  }
+
+  text
+}
+
+fn expect_result(station_file: Str, forecast_file: Str, expected: CommandResult) {
+  with_example(() => {
+    write_file("station.json", station_file)
+    write_file("forecast.csv", forecast_file)
+    expect schedule() == expected
+  })
+}
+
+test "a one-hour job shows, though the machine ran up to it" with scenarios {
+  station = station_with(gentoo: running_for(20) + job("09:00", "10:00"))
+  stdout = """
+    Hour              Load kW  Adelie  Gentoo      Emperor  Short kW  Engines L  Boiler L  Old module
+    2027-06-22 07:00     70.0  -       run         -               -      19.96      0.00  Gentoo
+    2027-06-22 08:00     62.0  -       run         -               -      17.98      0.00  Gentoo
+    2027-06-22 09:00     45.0  START   STOP/maint  -               -      14.80      1.50  Adelie
+    2027-06-22 10:00     64.0  run     START       -               -      23.56      0.00  Gentoo
+    2027-06-22 11:00     70.0  run     run         -               -      22.01      0.00  Gentoo
+    2027-06-22 12:00     72.0  STOP    run         -               -      20.46      0.00  Gentoo
+    2027-06-22 13:00     75.0  -       run         -               -      21.20      0.00  Gentoo
+
+    Fuel in litres  Running  Starting  Boiler   Total
+    This schedule    135.47      4.50    1.50  141.47
+    Old module       131.33      4.50    1.50  137.33
+
+    This schedule burns 4.14 L more. The old one isn't valid: at 2027-06-22 10:00 it stops Adelie before its minimum time.
+
+    The load and the reserve are covered in every hour.
+
+    """
+  expect_result(station, forecast_from(7, [70, 62, 45, 64, 70, 72, 75]), CommandResult {
+    exit_code: 0,
+    stdout,
+  })
+}
+
+test "a longer job shows from its first hour" with scenarios {
+  station = station_with(gentoo: running_for(20) + job("09:00", "12:00"))
+  stdout = """
+    Hour              Load kW  Adelie  Gentoo      Emperor  Short kW  Engines L  Boiler L  Old module
+    2027-06-22 08:00     62.0  -       run         -               -      17.98      0.00  Gentoo
+    2027-06-22 09:00     75.0  -       STOP/maint  START           -      28.48      0.00  Emperor
+    2027-06-22 10:00     64.0  -       maint       run             -      20.00      0.00  Emperor
+    2027-06-22 11:00     70.0  -       maint       run             -      21.35      0.00  Emperor
+    2027-06-22 12:00     72.0  -       -           run             -      21.80      0.00  Gentoo
+
+    Fuel in litres  Running  Starting  Boiler   Total
+    This schedule    103.61      6.00    0.00  109.61
+    Old module       102.27      9.00    0.00  111.27
+
+    This schedule burns 1.66 L less. The old one isn't valid: at 2027-06-22 12:00 it stops Emperor before its minimum time.
+
+    The load and the reserve are covered in every hour.
+
+    """
+  expect_result(station, forecast_from(8, [62, 75, 64, 70, 72]), CommandResult {
+    exit_code: 0,
+    stdout,
+  })
+}
+
+test "a job that began before the forecast stops a running machine in the first row"
+    with scenarios {
+  station = station_with(emperor: running_for(30) + job("06:00", "10:00"))
+  stdout = """
+    Hour              Load kW  Adelie  Gentoo  Emperor     Short kW  Engines L  Boiler L  Old module
+    2027-06-22 08:00     70.0  -       START   STOP/maint         -      22.96      0.00  Gentoo
+    2027-06-22 09:00     62.0  -       run     maint              -      17.98      0.00  Gentoo
+    2027-06-22 10:00     66.0  -       run     -                  -      18.97      0.00  Gentoo
+
+    Fuel in litres  Running  Starting  Boiler  Total
+    This schedule     56.91      3.00    0.00  59.91
+    Old module        56.91      3.00    0.00  59.91
+
+    The old schedule is kept: it's valid, and the search found none that burns less.
+
+    The load and the reserve are covered in every hour.
+
+    """
+  expect_result(station, forecast_from(8, [70, 62, 66]), CommandResult { exit_code: 0, stdout })
+}
+
+test "two machines stop for maintenance at once, and leave that hour short" with scenarios {
+  station = station_with(
+    adelie: running_for(5) + job("09:00", "10:00"),
+    gentoo: running_for(20) + job("09:00", "11:00"),
+  )
+  stdout = """
+    Hour              Load kW  Adelie      Gentoo      Emperor  Short kW  Engines L  Boiler L  Old module
+    2027-06-22 08:00    270.0  run         run         START           -      81.91      0.00  Adelie+Gentoo+Emperor
+    2027-06-22 09:00    165.0  STOP/maint  STOP/maint  run          15.0      43.90      0.00  Emperor
+    2027-06-22 10:00    120.0  -           maint       run             -      33.20      0.00  Emperor
+    2027-06-22 11:00    100.0  -           -           run             -      28.40      0.00  Emperor
+
+    Fuel in litres  Running  Starting  Boiler   Total
+    This schedule    181.41      6.00    0.00  187.41
+    Old module       181.41      6.00    0.00  187.41
+
+    The old schedule is kept: it's valid, and the search found none that burns less.
+
+    SHORTFALL in 1 hour, even with every machine running that may:
+    2027-06-22 09:00  15.0 kW short, 5.0 kW of it load that must be shed
+
+    """
+  expect_result(station, forecast_from(8, [270, 165, 120, 100]), CommandResult {
+    exit_code: 1,
+    stdout,
+  })
+}
+
+test "a stop before a job is a plain STOP, and widens no column" with scenarios {
+  station =
+    station_with(adelie: job("08:00", "09:00"), gentoo: running_for(20) + job("09:00", "11:00"))
+  stdout = """
+    Hour              Load kW  Adelie  Gentoo  Emperor  Short kW  Engines L  Boiler L  Old module
+    2027-06-22 07:00     62.0  -       run     -               -      17.98      0.00  Gentoo
+    2027-06-22 08:00    120.0  maint   STOP    START           -      39.20      0.00  Emperor
+    2027-06-22 09:00    125.0  -       maint   run             -      34.54      0.00  Emperor
+    2027-06-22 10:00    130.0  -       maint   run             -      35.88      0.00  Emperor
+
+    Fuel in litres  Running  Starting  Boiler   Total
+    This schedule    121.60      6.00    0.00  127.60
+    Old module       121.60      6.00    0.00  127.60
+
+    The old schedule is kept: it's valid, and the search found none that burns less.
+
+    The load and the reserve are covered in every hour.
+
+    """
+  expect_result(station, forecast_from(7, [62, 120, 125, 130]), CommandResult {
+    exit_code: 0,
+    stdout,
+  })
+}
+
 // The rest of this file gives the command drawn worlds. It reads the schedule off the printed
 // words, as the technician would, has the model judge it, and expects the report that the model
 // would give.
