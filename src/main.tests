@@ -257,7 +257,7 @@ fn World.hourly_line(self, chosen: [Int], old_set: Int, hour: Int) -> Text {
   words = [0, 1, 2].map(number => match (is_on(before, number), is_on(chosen[hour], number)) {
     (false, true) => "START"
     (true, true) => "run"
-    (true, false) => "STOP"
+    (true, false) => if @engines[number].is_serviced(hour) { "STOP/maint" } else { "STOP" }
     (false, false) => if @engines[number].is_serviced(hour) { "maint" } else { "-" }
   })
 
@@ -306,7 +306,7 @@ fn World.cover_lines(self, chosen: [Int]) -> List<Text> {
   lines
 }
 
-type Outcome = refused | old_kept | old_burns_more | old_invalid | short | covered
+type Outcome = refused | old_kept | old_burns_more | old_invalid | short | covered | stop_for_job
 
 fn expect_right_report(world: World, tries_all: Bool) -> List<Outcome> {
   write_file("station.json", world.station_file())
@@ -353,7 +353,10 @@ fn expect_right_report(world: World, tries_all: Bool) -> List<Outcome> {
   // The padding, and the reason that an old schedule is invalid, are left to report.tests.
   printed = result.stdout.lines().map(line => line.cut_text(": at ").0.words().list().join(" "))
   expect printed == expected
-  [outcome, if best.lack > 0 { :short } else { :covered }]
+
+  var outcomes: List<Outcome> = [outcome, if best.lack > 0 { :short } else { :covered }]
+  if result.stdout.contains("STOP/maint") { outcomes.push(:stop_for_job) }
+  outcomes
 }
 
 // The draws have to reach every outcome, or the test would say less than it seems to.

@@ -94,9 +94,11 @@ pub spec fn is_word_for(report: Report, machine: Machine, hour: Int, word: [u8])
     return word == if was_on { "run" } else { "START" }
   }
 
-  if was_on { return word == "STOP" }
-  word
-    == if is_due(report.station.generators[machine], demand.time.number()) { "maint" } else { "-" }
+  if is_due(report.station.generators[machine], demand.time.number()) {
+    return word == if was_on { "STOP/maint" } else { "maint" }
+  }
+
+  word == if was_on { "STOP" } else { "-" }
 }
 
 spec fn shows_kw(cell: [u8], tenths: Int) -> Bool {
@@ -152,22 +154,25 @@ pub spec fn are_total_rows(report: Report, rows: [List<Text>]) -> Bool {
 // The rest of this file checks the words against the harm that they could do, for a technician who
 // sees nothing else.
 
-// A machine is never shown as on in an hour of its maintenance, nor as in maintenance outside one.
+// Every hour of a machine's maintenance says so, and no other does. It's never shown as on in one.
 pub proof fn words_respect_maintenance(report: Report, machine: Machine, hour: Size, word: [u8]) {
   require is_consistent(report),
     hour < report.forecast.size,
     is_word_for(report, machine, hour, word)
 
   spec is_serviced = is_due(report.station.generators[machine], report.forecast[hour].time.number())
-  claim if is_serviced { word == "STOP" or word == "maint" } else { word != "maint" }
+  claim word.contains("maint") == is_serviced
+  claim if is_serviced { word == "STOP/maint" or word == "maint" }
 
   valid_harms_no_machine(report.rules, report.station, report.forecast, report.plan.chosen.lineups)
 }
 
-// Whether a machine is on after someone has acted on each START and STOP, and on no other word.
+// Whether a machine is on after someone has acted on each START, STOP and STOP/maint, and on no
+// other word.
 spec fn is_left_on(was_on: Bool, words: [Text]) -> Bool {
   word = words.last() else return was_on
-  word == "START" or (word != "STOP" and is_left_on(was_on, words[..words.size - 1]))
+  if word == "STOP" or word == "STOP/maint" { return false }
+  word == "START" or is_left_on(was_on, words[..words.size - 1])
 }
 
 // Doing that runs exactly the schedule that was chosen, so its rules and its fuel are what they

@@ -11,6 +11,7 @@ from itertools import groupby
 
 HOURS, MINIMUM, RESERVE = 8760, 24, 10
 RATINGS = {"A": 60, "B": 100, "C": 160}
+STOPS = ("STOP", "STOP/maint")
 random.seed(1)
 
 
@@ -55,6 +56,9 @@ for column, (name, rating) in enumerate(RATINGS.items(), start=3):
     serviced = {hour for job in jobs[name] for hour in job}
     for hour in range(HOURS):
         assert not (is_on[hour] and hour in serviced), (name, hour)
+        word, was_on = rows[hour][column], hour > 0 and is_on[hour - 1]
+        assert ("maint" in word) == (hour in serviced), (name, hour)
+        assert is_on[hour] == (word == "START" or (was_on and word not in STOPS)), (name, hour)
         running[hour] += rating * is_on[hour]
         available[hour] += rating * (hour not in serviced)
 
