@@ -11,13 +11,10 @@
    It does so even if that maintenance begins after the forecast ends. It advises moving the
    maintenance, or raising `running_for_hours`, which cuts that run short and no other. The
    alternative is to print a schedule that stops it for the maintenance, with a warning.
-4. **Should the first hour of maintenance always be marked?** A machine that runs right up to it
-   shows STOP there, and `maint` after that. So a one-hour job may not show in the schedule at all.
-   The alternative is a word for both, such as `STOP/maint`.
-5. **Should a forecast whose last line has no line break be refused?** It's accepted, as CSV allows.
+4. **Should a forecast whose last line has no line break be refused?** It's accepted, as CSV allows.
    But a file that was cut short inside its last number looks the same, so 110 kW can be planned
    for as 11. Refusing it would also refuse some hand-written files.
-6. **Will a forecast of more than two weeks ever have minimum times of several days?** SPEC.md says
+5. **Will a forecast of more than two weeks ever have minimum times of several days?** SPEC.md says
    "several days", so the search is exact and has no limit. That case can use up the memory
    (README.md has figures). The alternatives are to refuse it, or to settle for a near-best answer.
 
@@ -29,6 +26,9 @@
 4. No machine stops before its minimum running time, even one that was running before the forecast.
 5. I never burn more than a valid old schedule would, and I'm never handed an invalid one.
 6. Both fuel totals are counted the same way: running fuel, starting fuel and the boiler.
+7. A machine's word has `maint` in it in every printed hour of its maintenance, and in no other.
+8. If I start a machine at each `START`, and stop it at each `STOP` or `STOP/maint`, I run exactly
+   the schedule whose fuel is printed.
 
 ## Other rules
 - On a tie, the old schedule is kept. The search is exact, so a valid old one never burns less.
@@ -38,6 +38,7 @@
 - Running machines share the load in proportion to their ratings. Load above their total is shed,
   and burns no fuel.
 - A shortfall comes out of the reserve first, and the report says how much load is left to shed.
+- Each column is as wide as its own longest cell, so `STOP/maint` widens only a column that has it.
 - The boiler can make up any amount of heat, and costs nothing to start. Spare heat isn't stored.
 - Each machine's fuel and the boiler's are rounded to 0.01 L in each hour, so the hours add up to
   the total. Each machine's waste heat is rounded to 0.1 kW.

@@ -33,10 +33,14 @@ This schedule burns 18.97 L less. The old one isn't valid: at 2027-06-21 20:00 i
 The load and the reserve are covered in every hour.
 ```
 
-A START or a STOP is at the beginning of its hour, `maint` is maintenance, and "Engines L" includes
-starting fuel. The exit code is 0 if every hour is covered, 1 if the schedule has a shortfall, 2 for
-bad input or a missing main.foreign, and 3 if output was lost. A panic gives 101, and running out of
-memory 102.
+A START or a STOP is at the beginning of its hour. In an hour of its maintenance, a machine shows
+`STOP/maint` if it ran in the hour before, and so has to be stopped, and `maint` if it didn't. In
+the first row it shows `STOP/maint` if it's running when the forecast begins, even if the job began
+earlier. A plain STOP is always outside that machine's maintenance. "Engines L" includes starting
+fuel.
+
+The exit code is 0 if every hour is covered, 1 if the schedule has a shortfall, 2 for bad input or a
+missing main.foreign, and 3 if output was lost. A panic gives 101, and running out of memory 102.
 
 The **forecast** is CSV with a row for each hour, in order, and the columns `time`, `load_kw` and
 `heat_kw`. The **station** is JSON, with `reserve_kw`, `boiler_litres_per_kwh` and three
@@ -80,8 +84,10 @@ These hold for every station and forecast that have been read, if the command fi
 **The report**
 - It has a row for each hour, in order, with the right time, load, shortfall and fuel, and each
   machine's word in the column that has its name.
-- Acting on each START and STOP runs exactly the chosen schedule, and `run` means that a machine
-  stays on. In an hour of maintenance its word is STOP or `maint`, and it's `maint` in no other.
+- Starting a machine at each START, and stopping it at each STOP or `STOP/maint`, runs exactly the
+  chosen schedule, whose fuel is printed. `run` means that a machine stays on.
+- A machine's word has `maint` in it in every hour of its maintenance, and in no other. That word is
+  `STOP/maint` if it was running until then, and `maint` if it wasn't.
 - Both totals are the same sum of running, starting and boiler fuel, and each part is right.
 - Each hour that's short is listed once, in order, with its amount and the load to shed, and no
   other hour is. It says that every hour is covered only if that's so.

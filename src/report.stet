@@ -69,7 +69,8 @@ fn Report.name(self, machine: Machine) -> Text {
 table status(ran_before: Bool, runs: Bool, is_in_maintenance: Bool) -> Str {
   false | true  | _     => "START"
   true  | true  | _     => "run"
-  true  | false | _     => "STOP"
+  true  | false | true  => "STOP/maint"
+  true  | false | false => "STOP"
   false | false | true  => "maint"
   false | false | false => "-"
 }

@@ -165,6 +165,7 @@ pub proof fn words_respect_maintenance(report: Report, machine: Machine, hour: S
   claim if is_serviced { word == "STOP/maint" or word == "maint" }
 
   valid_harms_no_machine(report.rules, report.station, report.forecast, report.plan.chosen.lineups)
+  prove "maint".bytes.contains("maint") and "STOP/maint".bytes.contains("maint")
 }
 
 // Whether a machine is on after someone has acted on each START, STOP and STOP/maint, and on no
