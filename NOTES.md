@@ -1,22 +1,7 @@
 # Notes
 
 ## Open questions
-1. **Where is the station's own C module?** SPEC.md speaks of one, but none was given.
-   legacy/genset.c is a stand-in, written from the description, so its thresholds and its way of
-   sharing load are guesses. Until the real one replaces it, the "old" total isn't the station's.
-2. **May an old schedule be kept if it burns less by leaving an hour short?** Not here. A schedule
-   is only valid if each hour is covered, or is as nearly covered as the machines' rules allow.
-3. **What if a running machine is due for maintenance before its minimum time is up?** No schedule
-   can keep both rules, so the command refuses the input and leaves that choice to the technician.
-   It does so even if that maintenance begins after the forecast ends. It advises moving the
-   maintenance, or raising `running_for_hours`, which cuts that run short and no other. The
-   alternative is to print a schedule that stops it for the maintenance, with a warning.
-4. **Should a forecast whose last line has no line break be refused?** It's accepted, as CSV allows.
-   But a file that was cut short inside its last number looks the same, so 110 kW can be planned
-   for as 11. Refusing it would also refuse some hand-written files.
-5. **Will a forecast of more than two weeks ever have minimum times of several days?** SPEC.md says
-   "several days", so the search is exact and has no limit. That case can use up the memory
-   (README.md has figures). The alternatives are to refuse it, or to settle for a near-best answer.
+None.
 
 ## Rules that must always hold
 1. In every hour the running generators cover the load plus the reserve, or I'm told by how much
@@ -32,6 +17,11 @@
 
 ## Other rules
 - On a tie, the old schedule is kept. The search is exact, so a valid old one never burns less.
+- An old schedule that's short where it needn't be is invalid, and is never kept, whatever it saves.
+- A running machine with maintenance inside what's left of its minimum time is refused, even if that
+  maintenance begins after the forecast ends. Which rule to break is the technician's choice. The
+  refusal advises moving the maintenance, or raising `running_for_hours`, which cuts that run short
+  and no other.
 - A run may go on past the end of the forecast, and its fuel there isn't counted. Maintenance after
   the end still rules out a start that's too near it.
 - A stopped machine may start again in the next hour, and there's no minimum load.

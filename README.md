@@ -6,8 +6,9 @@ for missing waste heat. It prints that schedule by the hour, beside the one that
 load thresholds would run, and both fuel totals.
 
 The old module still computes each hour's running fuel and waste heat, in a sandbox. **The one in
-legacy/ is a stand-in,** since the station's own wasn't given. To use the real one, put it there and
-adapt src/old_module.c.
+legacy/ is a stand-in,** since the station's own isn't to be had. It's written from SPEC.md's
+description, so its thresholds and its way of sharing load are guesses, and the "Old module" total
+isn't the station's.
 
 ## Running it
 
@@ -43,8 +44,10 @@ The exit code is 0 if every hour is covered, 1 if the schedule has a shortfall, 
 missing main.foreign, and 3 if output was lost. A panic gives 101, and running out of memory 102.
 
 The **forecast** is CSV with a row for each hour, in order, and the columns `time`, `load_kw` and
-`heat_kw`. The **station** is JSON, with `reserve_kw`, `boiler_litres_per_kwh` and three
-`generators`:
+`heat_kw`. Its last line needs no line break. So a file that was cut short inside its last number
+can't be told from a whole one, and 110 kW may be read as 11.
+
+The **station** is JSON, with `reserve_kw`, `boiler_litres_per_kwh` and three `generators`:
 
 | Field | Meaning |
 |-|-|
@@ -55,9 +58,11 @@ The **forecast** is CSV with a row for each hour, in order, and the columns `tim
 | `running_for_hours` | The whole hours that it has run when the forecast begins. Leave it out if it's stopped |
 | `maintenance` | Optional. A list of `from` and `until` times. It's free again at `until` |
 
-The search is slowest when all three minimum times are about half the forecast's length. Then a week
-takes 0.4 s and 35 MB, and two weeks take 5 s and 450 MB. A longer forecast needs shorter minimum
-times: a year takes 2 s with 24 hours for each machine, but a month takes 30 s and 2.2 GB with 168.
+The search is exact, and puts no limit on the forecast's length, though real ones are two weeks at
+most. It's slowest when all three minimum times are about half that length. Then a week takes 0.4 s
+and 35 MB, and two weeks take 5 s and 450 MB. A longer forecast needs shorter minimum times, or it
+can run out of memory: a year takes 2 s with 24 hours for each machine, but a month takes 30 s and
+2.2 GB with 168.
 
 ## What's proved
 

@@ -239,6 +239,40 @@ test "a stop before a job is a plain STOP, and widens no column" with scenarios 
   })
 }
 
+test "a forecast with no final line break is accepted" with scenarios {
+  station = station_with(gentoo: running_for(20) + job("09:00", "10:00"))
+  stdout = """
+    Hour              Load kW  Adelie  Gentoo  Emperor  Short kW  Engines L  Boiler L  Old module
+    2027-06-22 07:00     70.0  -       run     -               -      19.96      0.00  Gentoo
+    2027-06-22 08:00     62.0  -       run     -               -      17.98      0.00  Gentoo
+
+    Fuel in litres  Running  Starting  Boiler  Total
+    This schedule     37.94      0.00    0.00  37.94
+    Old module        37.94      0.00    0.00  37.94
+
+    The old schedule is kept: it's valid, and the search found none that burns less.
+
+    The load and the reserve are covered in every hour.
+
+    """
+  expect_result(station, forecast_from(7, [70, 62]).trim_suffix("\n"), CommandResult {
+    exit_code: 0,
+    stdout,
+  })
+}
+
+test "maintenance inside the minimum time is refused, even after the forecast ends" with scenarios {
+  station = station_with(gentoo: running_for(0) + job("09:00", "10:00"))
+  expect_result(
+    station,
+    forecast_from(6, [70, 62]),
+    refused(
+      "station.json: Gentoo is running, and its maintenance begins before its minimum time is up"
+        + ". Move the maintenance, or raise its running_for_hours to cut only this run short"
+    ),
+  )
+}
+
 // The rest of this file gives the command drawn worlds. It reads the schedule off the printed
 // words, as the technician would, has the model judge it, and expects the report that the model
 // would give.
