@@ -14,10 +14,21 @@ None.
 7. A machine's word has `maint` in it in every printed hour of its maintenance, and in no other.
 8. If I start a machine at each `START`, and stop it at each `STOP` or `STOP/maint`, I run exactly
    the schedule whose fuel is printed.
+9. In every hour the essential load survives the trip of any one running machine, or I'm told how
+   much would be lost.
+10. No essential load is left at risk that the generators could have protected, whatever it would
+    save.
+11. Trip cover never adds to a shortfall, and its printed cost is exactly the extra fuel that it
+    takes.
 
 ## Other rules
 - On a tie, the old schedule is kept. The search is exact, so a valid old one never burns less.
-- An old schedule that's short where it needn't be is invalid, and is never kept, whatever it saves.
+- An old schedule that's short, or leaves essential load at risk, where it needn't is invalid, and
+  is never kept, whatever it saves. Within an hour, the fault that's named is a machine's, then a
+  shortfall, and last the load at risk.
+- An hour can have essential load at risk and be short too. Each is worked out by itself, the first
+  from `trip_kw` and the second from the ratings.
+- A count of 1,000 hours or more is printed with commas, in both lists.
 - A running machine with maintenance inside what's left of its minimum time is refused, even if that
   maintenance begins after the forecast ends. Which rule to break is the technician's choice. The
   refusal advises moving the maintenance, or raising `running_for_hours`, which cuts that run short
@@ -44,4 +55,6 @@ None.
   count as one if they differ only in case, in spaces at either end, in how an accent was typed or
   in having one control character for another. Other look-alikes, such as a no-break space for a
   space, count as two.
-- Extra columns in the forecast are ignored.
+- Extra columns in the forecast are ignored, and so is a misspelled `essential_kw`. The station's
+  figure then holds in every hour.
+- `null` is refused for `essential_kw` and `trip_kw`, as it is for any other power figure.
