@@ -2,8 +2,13 @@
 import csv
 import ./units { ClockHour, Power }
 
-pub data Demand { time: ClockHour, load_kw: Power, heat_kw: Power }
+pub data Demand { time: ClockHour, load_kw: Power, heat_kw: Power, essential_kw: Power? = none }
 Demand is csv.Csv
+
+// What has to stay on in this hour if a machine trips. `usual` is the station's figure.
+pub fn Demand.essential_load(self, usual: Power) -> Power {
+  min(@essential_kw else usual, @load_kw)
+}
 
 // Maintenance is placed by counting rows from the first, so each row has to be the next hour.
 pub type Forecast = List<Demand>
@@ -21,7 +26,8 @@ pub BadForecast is Shown {
 }
 
 pub fn parse(text: Str) -> Forecast {
-  hours = csv.decode<Demand>(text, ',', csv.RecordOptions { trim_cells: true })
+  options = csv.RecordOptions { allow_missing: ["essential_kw"], trim_cells: true }
+  hours = csv.decode<Demand>(text, ',', options)
   if hours.is_empty() { fail BadForecast.empty }
 
   for row in 1..hours.size {

@@ -21,3 +21,28 @@ test "a load that's negative, huge, too fine or not a number is refused" {
   load = each("-1", "100000.1", "1.25", "", "high")
   expect parse("{header}2027-06-21 18:00,{load},1\n") fails csv.RecordError { line: 2, .. }
 }
+
+test "an hour's essential load is its own figure or else the station's, up to its load" {
+  (load, cell, expected): (Int, Str, Power) = each(
+    (70, "45.5", 45.5),
+    (70, "0", 0),
+    (70, "", 35),
+    (70, "  ", 35),
+    (70, "90", 70),
+    (20, "", 20),
+  )
+  hours = parse("time,load_kw,heat_kw, essential_kw\n2027-06-21 18:00,{load},1,{cell}\n")
+  expect hours[0].essential_load(usual: 35) == expected
+}
+
+expect parse("{header}2027-06-21 18:00,70,1\n")[0].essential_load(usual: 35) == 35
+
+test "a bad essential figure is refused, with its column" {
+  figure = each("-5", "100000.1", "1.25", "high")
+  _ = parse("time,load_kw,heat_kw,essential_kw\n2027-06-21 18:00,1,1,{figure}\n") catch e {
+    expect "{e}".contains("essential_kw")
+    return
+  }
+
+  panic("it was accepted")
+}

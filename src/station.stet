@@ -19,6 +19,8 @@ pub data Maintenance { from: ClockHour, until: ClockHour }
 pub data Generator {
   name: Name,
   rating_kw: Rating,
+  // It's none if it's left out. The inner optional is only there so that a null can be refused.
+  trip_kw: Rating?? = none,
   // These two are from the data sheet, at 0, 25, 50, 75 and 100% of the rating.
   litres_per_hour: [Fuel; 5],
   heat_kw: [Power; 5],
@@ -27,15 +29,21 @@ pub data Generator {
   // How long it has been running when the forecast begins, or none if it's stopped.
   running_for_hours: HoursRun?,
   maintenance: List<Maintenance> = [],
-}
+} where trip_kw is not some(none), "`trip_kw` must be a number"
 
 pub data Station {
   reserve_kw: Power,
+  essential_kw: Power = 0,
   boiler_litres_per_kwh: BoilerRate,
   generators: [Generator; machine_count],
 } where has_distinct_names(generators), "each generator needs a name of its own"
 
 Station is Json
+
+// What it can hold when another machine trips.
+pub fn Generator.trip_rating(self) -> Rating {
+  if @trip_kw is some(some(figure)) { figure } else { @rating_kw }
+}
 
 // Names are compared as they're printed, since they're all that tells the report's columns apart.
 fn has_distinct_names(generators: [Generator]) -> Bool {

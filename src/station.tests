@@ -31,3 +31,26 @@ test "a mistake is refused, with its place" {
   )
   expect refusal(before, after).contains(message)
 }
+
+test "nothing is essential, and a machine holds its rating in a trip, unless the file says so" {
+  plain = parse(example.utf8_lossy())
+  expect plain.essential_kw == 0
+  expect plain.generators.map(generator => generator.trip_rating()) == [60, 100, 160]
+
+  given = parse(
+    example.utf8_lossy()
+      .replace(`"reserve_kw"`, `"essential_kw": 35.5, "reserve_kw"`)
+      .replace(`"rating_kw": 60`, `"rating_kw": 60, "trip_kw": 66`)
+      .replace(`"rating_kw": 160`, `"rating_kw": 160, "trip_kw": 0.1`)
+  )
+  expect given.essential_kw == 35.5
+  expect given.generators.map(generator => generator.trip_rating()) == [66, 100, 0.1]
+}
+
+test "a bad essential_kw or trip_kw is refused, with its name" {
+  (field, neighbor) = each(("essential_kw", `"reserve_kw"`), ("trip_kw", `"rating_kw"`))
+  figure = each("-1", "100000.1", "1.25", `"high"`, "null")
+  expect refusal(neighbor, "\"{field}\": {figure}, {neighbor}").contains(field)
+}
+
+expect refusal(`"rating_kw"`, `"trip_kw": 0, "rating_kw"`).contains(`trip_kw": must be more than 0`)
