@@ -7,6 +7,7 @@ pub data Window { from: Int, until: Int } where from < until
 
 pub data Limits {
   rating: Rating,
+  trip_rating: Rating,
   min_hours: MinHours,
   running_for: HoursRun?,
   maintenance: List<Window>,
@@ -18,6 +19,7 @@ pub fn Limits.of(generator: Generator, first_hour: ClockHour) -> Limits {
 
   Limits {
     rating: generator.rating_kw,
+    trip_rating: generator.trip_rating(),
     min_hours: generator.min_run_hours,
     running_for: generator.running_for_hours,
     maintenance: generator.maintenance.map(job => Window {

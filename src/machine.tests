@@ -1,7 +1,13 @@
 const hours: List<Int> = [0, 1, 2, 3, 4, 5, 6, 7, 8]
 
 fn serviced_at_5(running_for: HoursRun?) -> Limits {
-  Limits { rating: 60, min_hours: 3, running_for, maintenance: [Window { from: 5, until: 7 }] }
+  Limits {
+    rating: 60,
+    trip_rating: 60,
+    min_hours: 3,
+    running_for,
+    maintenance: [Window { from: 5, until: 7 }],
+  }
 }
 
 test "a start needs its whole minimum time before maintenance" {

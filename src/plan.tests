@@ -41,6 +41,7 @@ type Small = Int where 0 <= it <= 4
 // Fuel is in litres and power is in tens of kW. A curve rises by `slope` from point to point.
 data SmallMachine {
   size: Small,
+  trip_size: Small?,
   idle: Small,
   slope: Small,
   heat_slope: Small,
@@ -50,10 +51,11 @@ data SmallMachine {
   jobs: [(Small, Bool)?; 2],
 }
 
-data SmallHour { load: Small, heat: Small }
-data World { machines: [SmallMachine; 3], hours: [SmallHour; 4], reserve: Small }
+data SmallHour { load: Small, heat: Small, essential: Small? }
+data World { machines: [SmallMachine; 3], hours: [SmallHour; 4], reserve: Small, essential: Small }
 
 fn SmallMachine.rating(self) -> Int { 2 + @size }
+fn SmallMachine.trip(self) -> Int { @trip_size.map(size => 1 + size) else @rating() }
 fn SmallMachine.minimum(self) -> Int { 1 + @extra_hours }
 
 // A job lasts one hour or two, and may be before the forecast or after it.
@@ -91,6 +93,17 @@ fn World.shortfall(self, hour: Int, lineup: Int) -> Int {
   max(2 * @hours[hour].load + @reserve - @capacity(lineup), 0)
 }
 
+// Trips each running machine in turn, and takes the greatest loss.
+fn World.at_risk(self, hour: Int, lineup: Int) -> Int {
+  essential = 2 * min(@hours[hour].essential else @essential, @hours[hour].load)
+  running = [0, 1, 2].filter(machine => is_on(lineup, machine))
+  losses = running.map(tripped => {
+    essential - running.sum(other => if other == tripped { 0 } else { @machines[other].trip() })
+  })
+
+  max(losses.max() else essential, 0)
+}
+
 fn rounded(numerator: Int, denominator: Int) -> Int {
   (2 * numerator + denominator) / (2 * denominator)
 }
@@ -124,7 +137,8 @@ fn World.fuel(self, schedule: [Lineup]) -> Int {
 const every_schedule: List<[Lineup; 4]> =
   List.filled_by(4096, n => [n % 8, n / 8 % 8, n / 64 % 8, n / 512])
 
-// The schedules that the machines can do, and that no other of those betters in any hour's cover.
+// The schedules that the machines can do, and that no other of those betters in any hour's cover
+// or protection.
 fn World.valid_schedules(self) -> List<[Lineup; 4]> {
   possible = every_schedule.filter(schedule => every number in 0..3 {
     @machines[number].can_do(schedule.map(lineup => is_on(lineup, number)))
@@ -132,8 +146,10 @@ fn World.valid_schedules(self) -> List<[Lineup; 4]> {
 
   least =
     List.filled_by(4, hour => possible.map(each_one => @shortfall(hour, each_one[hour])).min())
+  safest = List.filled_by(4, hour => possible.map(each_one => @at_risk(hour, each_one[hour])).min())
   possible.filter(schedule => every hour in 0..4 {
     @shortfall(hour, schedule[hour]) == least[hour]
+      and @at_risk(hour, schedule[hour]) == safest[hour]
   })
 }
 
@@ -143,6 +159,11 @@ fn World.station(self) -> Station {
     Generator {
       name: "{number}",
       rating_kw: Kw.units(100 * machine.rating()),
+      trip_kw: if machine.trip_size is none {
+        none
+      } else {
+        some(some(Kw.units(100 * machine.trip())))
+      },
       litres_per_hour: curve(at => Litres.units(100 * (machine.idle + at * machine.slope))),
       heat_kw: curve(at => Kw.units(100 * at * machine.heat_slope)),
       start_litres: Litres.units(100 * machine.start),
@@ -152,7 +173,12 @@ fn World.station(self) -> Station {
     }
   })
 
-  Station { reserve_kw: Kw.units(100 * @reserve), boiler_litres_per_kwh: 0.1, generators }
+  Station {
+    reserve_kw: Kw.units(100 * @reserve),
+    essential_kw: Kw.units(200 * @essential),
+    boiler_litres_per_kwh: 0.1,
+    generators,
+  }
 }
 
 fn World.forecast(self) -> Forecast {
@@ -160,6 +186,7 @@ fn World.forecast(self) -> Forecast {
     time: clock(hour),
     load_kw: Kw.units(200 * @hours[hour].load),
     heat_kw: Kw.units(200 * @hours[hour].heat),
+    essential_kw: @hours[hour].essential.map(figure => Kw.units(200 * figure)),
   })
 }
 
@@ -189,8 +216,12 @@ test "the plan is the best of every schedule in a small world" (
   expect_best_plan(world, previous)
 }
 
+fn draw_figure(edit rng: random.Rng) -> Small? {
+  if rng.below(3) == 0 { rng.below(5) } else { none }
+}
+
 fn draw_hour(edit rng: random.Rng) -> SmallHour {
-  SmallHour { load: rng.below(5), heat: rng.below(5) }
+  SmallHour { load: rng.below(5), heat: rng.below(5), essential: none }
 }
 
 fn draw_job(edit rng: random.Rng) -> (Small, Bool)? {
@@ -200,6 +231,7 @@ fn draw_job(edit rng: random.Rng) -> (Small, Bool)? {
 fn draw_machine(edit rng: random.Rng) -> SmallMachine {
   SmallMachine {
     size: rng.below(5),
+    trip_size: none,
     idle: rng.below(5),
     slope: rng.below(5),
     heat_slope: rng.below(5),
@@ -212,16 +244,23 @@ fn draw_machine(edit rng: random.Rng) -> SmallMachine {
 
 // Generated worlds lean toward zeros and conflicts, where most schedules tie or none exists. These
 // are spread evenly, so that starts and the boiler often decide which schedule is best.
-test "the plan is the best in 300 evenly drawn worlds" {
+test "the plan is the best in 300 evenly drawn worlds, with and without an essential load" {
   set_time_limit(120s)
-  var rng = random.new(1)
+  var rng = random.new(1), trip_rng = random.new(2)
   for _ in 0..300 {
-    world = World {
+    var world = World {
       machines: per_machine(_ => draw_machine(edit rng)),
       hours: [draw_hour(edit rng), draw_hour(edit rng), draw_hour(edit rng), draw_hour(edit rng)],
       reserve: rng.below(3),
+      essential: 0,
     }
 
-    expect_best_plan(world, every_schedule[rng.below(every_schedule.size)])
+    previous = every_schedule[rng.below(every_schedule.size)]
+    expect_best_plan(world, previous)
+
+    world.essential = trip_rng.below(5)
+    for edit hour in world.hours { hour.essential = draw_figure(edit trip_rng) }
+    for edit machine in world.machines { machine.trip_size = draw_figure(edit trip_rng) }
+    expect_best_plan(world, previous)
   }
 }

@@ -160,6 +160,7 @@ fn Report.describe(self, breach: Breach) -> Text {
     :starts_too_near_maintenance(machine) => "starts {@name(machine)} too near its maintenance"
     :stops_too_soon(machine) => "stops {@name(machine)} before its minimum time"
     :avoidable_shortfall => "falls further short than it has to"
+    :avoidable_risk => "leaves more essential load at risk than it has to"
   }
 
   "at {@forecast[breach.hour].time} it {deed}"

@@ -4,16 +4,17 @@ import ./lineup { Lineup, Machine, has, lineup_where, machine_count, per_machine
 import ./machine { Limits }
 import ./station { Name, Station }
 import ./station_rules { are_rules_of, is_impossible, is_trapped }
-import ./units { Kw }
+import ./units { Kw, Power }
 import ./validity {
-  commits, covers, is_available, is_still_owed, is_valid, is_valid_until, power_of, started_lately,
-  starts, treats_well,
+  backup_of, commits, covers, is_available, is_still_owed, is_valid, is_valid_until, power_of,
+  started_lately, starts, treats_well,
 }
 
 pub data Rules {
   machines: [Limits; machine_count],
-  needs: List<Kw>,  // The load plus the reserve, in each hour.
-} where machines.all(limits => limits.can_finish_run())
+  needs: List<Kw>,          // The load plus the reserve, in each hour.
+  essentials: List<Power>,  // The load that has to survive a trip, in each hour.
+} where machines.all(limits => limits.can_finish_run()) and essentials.size == needs.size
 
 // No schedule can keep both this machine's minimum time and its maintenance.
 pub data Conflict { name: Name }
@@ -39,7 +40,11 @@ pub fn Rules.of(station: Station, forecast: Forecast) -> Rules {
     if not limits.can_finish_run() { fail Conflict { name: station.generators[machine].name } }
   }
 
-  Rules { machines, needs: forecast.map(demand => demand.load_kw + station.reserve_kw) }
+  Rules {
+    machines,
+    needs: forecast.map(demand => demand.load_kw + station.reserve_kw),
+    essentials: forecast.map(demand => demand.essential_load(station.essential_kw)),
+  }
 }
 
 pub fn Rules.hour_count(self) -> Size { @needs.size }
@@ -71,6 +76,35 @@ pub fn Rules.shortfall(self, hour: Int, lineup: Lineup) -> Kw {
   max(@needs[hour] - @capacity(lineup), 0)
 }
 
+fn Rules.trip_rating_in(self, lineup: Lineup, machine: Machine) -> Kw {
+  if has(lineup, machine) { @machines[machine].trip_rating } else { 0 }
+}
+
+// The running machine whose loss would hurt most, or the first of equals. It's none if none runs.
+pub fn Rules.worst_trip(self, lineup: Lineup) -> Machine? {
+  var worst: Machine? = none
+  for machine in 0..machine_count {
+    if not has(lineup, machine) { continue }
+    if worst is some(so_far) and @machines[so_far].trip_rating >= @machines[machine].trip_rating {
+      continue
+    }
+
+    worst = machine
+  }
+
+  worst
+}
+
+// The essential load that would be lost in the worst trip.
+pub fn Rules.at_risk(self, hour: Int, lineup: Lineup) -> Kw {
+  claim result.units == max(@essentials[hour].units - backup_of(self, lineup), 0)
+
+  worst = @worst_trip(lineup) else return @essentials[hour]
+  all = @trip_rating_in(lineup, 0) + @trip_rating_in(lineup, 1) + @trip_rating_in(lineup, 2)
+  others = all - @machines[worst].trip_rating
+  max(@essentials[hour] - others, 0)
+}
+
 pub spec fn is_flat_out(rules: Rules, hour: Int, lineup: Lineup) -> Bool {
   has(lineup, 0) == is_available(rules.machines[0], hour)
     and has(lineup, 1) == is_available(rules.machines[1], hour)
@@ -78,7 +112,8 @@ pub spec fn is_flat_out(rules: Rules, hour: Int, lineup: Lineup) -> Bool {
 }
 
 // The schedule that runs every machine whenever it may. Running in one hour never keeps a machine
-// from running in another, so no schedule has more power than this one in any hour.
+// from running in another, so in any hour no schedule has more power than this one, before a trip
+// or after it.
 pub fn Rules.flat_out(self) -> List<Lineup> {
   claim result.size == @needs.size
   claim every hour in 0..result.size { is_flat_out(self, hour, result[hour]) }
@@ -97,6 +132,7 @@ pub type Fault =
   | starts_too_near_maintenance(Machine)
   | stops_too_soon(Machine)
   | avoidable_shortfall
+  | avoidable_risk
 
 pub data Breach { hour: Size, fault: Fault }
 
@@ -159,6 +195,10 @@ pub fn Rules.first_breach(self, schedule: [Lineup]) -> Breach? {
 
     if @shortfall(hour, lineup) > @shortfall(hour, flat_out[hour]) {
       return Breach { hour, fault: :avoidable_shortfall }
+    }
+
+    if @at_risk(hour, lineup) > @at_risk(hour, flat_out[hour]) {
+      return Breach { hour, fault: :avoidable_risk }
     }
   }
 

@@ -67,3 +67,28 @@ test "maintenance that begins just as the minimum time ends, or is over, is no c
   station.generators[1].maintenance = [maintenance(3, 9), maintenance(-30, 0)]
   expect Rules.of(station, forecast_of([50; 4])).flat_out() == [7, 7, 7, 5]
 }
+
+test "what's at risk is the essential load less what the others hold after the worst trip" {
+  var station = Station { ..plain_station(), essential_kw: 150 }
+  station.generators[0].trip_kw = some(some(100))  // It ties with B, and is above its rating.
+  station.generators[2].trip_kw = some(some(30))
+  rules = Rules.of(station, forecast_of([180]))
+  (lineup, worst, at_risk): (Lineup, Machine?, Kw) =
+    each((0, none, 150), (4, 2, 150), (3, 0, 50), (6, 1, 120), (7, 0, 20))
+  expect rules.worst_trip(lineup) == worst and rules.at_risk(0, lineup) == at_risk
+}
+
+test "an hour may have at risk only what the machines can't protect" {
+  rules = Rules.of(Station { ..plain_station(), essential_kw: 170 }, forecast_of([60, 180]))
+  expect rules.first_breach([3, 7]) is none and rules.at_risk(1, 7) == 10
+  expect rules.first_breach([2, 7]) == Breach { hour: 0, fault: :avoidable_risk }
+  expect rules.first_breach([3, 6]) == Breach { hour: 1, fault: :avoidable_risk }
+}
+
+test "within an hour, any other fault comes before load at risk" {
+  var station = Station { ..plain_station(), essential_kw: 50 }
+  station.generators[0].min_run_hours = 2
+  rules = Rules.of(station, forecast_of([80, 80]))
+  expect rules.first_breach([1, 3]) == Breach { hour: 0, fault: :avoidable_shortfall }
+  expect rules.first_breach([3, 2]) == Breach { hour: 1, fault: :stops_too_soon(0) }
+}

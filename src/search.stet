@@ -13,8 +13,8 @@ import ./rules { Rules, is_flat_out }
 import ./station { MinHours }
 import ./units { Litres }
 import ./validity {
-  covers, flat_out_is_valid, has_room, is_serviced, is_still_owed, is_valid, runs, started_lately,
-  starts, treats_well,
+  covers, flat_out_is_valid, has_room, is_serviced, is_still_owed, is_valid, protects, runs,
+  started_lately, starts, treats_well,
 }
 
 // For each machine, 0 if it's stopped. Otherwise it ran in the hour before, and the number is how
@@ -63,6 +63,7 @@ fn Stage.of(rules: Rules, table: FuelTable, hour: Int, flat_out: Lineup) -> Stag
     fuel: per_lineup(lineup => {
       burn = table.hours[hour][lineup]
       is_allowed = rules.shortfall(hour, lineup) <= rules.shortfall(hour, flat_out)
+        and rules.at_risk(hour, lineup) <= rules.at_risk(hour, flat_out)
         and every machine in 0..machine_count { fits_hour(rules, hour, lineup, machine) }
       if is_allowed { burn.running + burn.boiler } else { none }
     }),

@@ -61,3 +61,20 @@ test "ten days are scheduled quickly if no run can end within them" {
   for edit generator in station.generators { generator.min_run_hours = 240 }
   expect search(station, List.filled<Power>(240, 80)) == List.filled<Lineup>(240, 2)
 }
+
+test "a second machine runs for the essential load, and a third if that protects more of it" {
+  station = Station { ..unequal_station(), essential_kw: 500 }
+  expect search(station, [60]) == [3]
+  expect search(station, [60.1]) == [6]
+  expect search(station, [180]) == [7]
+}
+
+test "a machine starts early if it couldn't start in the hour that it has to protect" {
+  var station = unequal_station()
+  station.generators[0].min_run_hours = 3
+  station.generators[0].maintenance = [maintenance(3, 9)]
+  station.generators[2].maintenance = [maintenance(0, 9)]
+  var forecast = forecast_of([80; 4])
+  forecast[2].essential_kw = 30
+  expect cheapest(Rules.of(station, forecast), FuelTable.of(station, forecast)) == [3, 3, 3, 2]
+}

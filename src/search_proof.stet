@@ -116,6 +116,7 @@ spec fn Stage.models(self, rules: Rules, table: FuelTable, hour: Int) -> Bool {
 
 spec fn prices(fuel: Litres?, rules: Rules, burn: Burn, hour: Int, lineup: Lineup) -> Bool {
   is_allowed = covers(rules, hour, lineup)
+    and protects(rules, hour, lineup)
     and suits_hour(rules, hour, lineup, 0)
     and suits_hour(rules, hour, lineup, 1)
     and suits_hour(rules, hour, lineup, 2)
@@ -209,6 +210,7 @@ proof fn change_is_the_rule(
 spec fn is_valid_in(rules: Rules, schedule: [Lineup], hour: Int) -> Bool {
   0 <= hour < schedule.size
     and covers(rules, hour, schedule[hour])
+    and protects(rules, hour, schedule[hour])
     and treats_well(rules, schedule, 0, hour)
     and treats_well(rules, schedule, 1, hour)
     and treats_well(rules, schedule, 2, hour)
@@ -278,6 +280,7 @@ proof fn best_steps_are_best(
   decreases hour
   claim is_sound_until(rules, schedule, hour)
   claim every done in 0..hour { covers(rules, done, schedule[done]) }
+  claim every done in 0..hour { protects(rules, done, schedule[done]) }
   claim search.least(hour, search.reached(rules, schedule[..hour])) is some(rest)
     and search.least(0, search.reached(rules, [])) is some(whole)
     and fuel_until(table, rules.initial_lineup(), schedule, hour) + rest == whole

@@ -1,7 +1,7 @@
 // For the claims. The search and validity.stet work on `Rules`, which count hours from the first of
 // the forecast. This ties those to the station's own figures and clock times, and says what a valid
 // schedule means in those terms. It calls none of the code that it judges.
-import ./forecast { Forecast }
+import ./forecast { Demand, Forecast }
 import ./lineup { Lineup, Machine, has, machine_count }
 import ./machine { Limits }
 import ./rules { Rules }
@@ -9,8 +9,20 @@ import ./station { Generator, Station }
 import ./units { ClockHour }
 import ./validity { is_serviced, is_valid }
 
+// In tenths of a kW.
+pub spec fn held_in_a_trip(generator: Generator) -> Int {
+  if generator.trip_kw is some(some(figure)) { figure.units } else { generator.rating_kw.units }
+}
+
+// In tenths of a kW. The hour's own figure comes before the station's, and the load caps either.
+pub spec fn essential_in(station: Station, demand: Demand) -> Int {
+  figure = if demand.essential_kw is some(own) { own.units } else { station.essential_kw.units }
+  if demand.load_kw.units < figure { demand.load_kw.units } else { figure }
+}
+
 pub spec fn are_limits_of(limits: Limits, generator: Generator, first: ClockHour) -> Bool {
   limits.rating == generator.rating_kw
+    and limits.trip_rating.units == held_in_a_trip(generator)
     and limits.min_hours == generator.min_run_hours
     and limits.running_for == generator.running_for_hours
     and limits.maintenance.size == generator.maintenance.size
@@ -28,6 +40,7 @@ pub spec fn are_rules_of(rules: Rules, station: Station, forecast: Forecast) -> 
     and rules.needs.size == forecast.size
     and every hour in 0..forecast.size {
       rules.needs[hour].units == forecast[hour].load_kw.units + station.reserve_kw.units
+        and rules.essentials[hour].units == essential_in(station, forecast[hour])
     }
 }
 

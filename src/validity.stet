@@ -88,12 +88,46 @@ pub spec fn covers(rules: Rules, hour: Int, lineup: Lineup) -> Bool {
     and power_of(rules, lineup) >= min(rules.needs[hour].units, available_power(rules, hour))
 }
 
-pub spec fn is_valid(rules: Rules, schedule: [Lineup]) -> Bool {
+// What these machines still hold once the strongest of them has tripped, in tenths of a kW.
+spec fn backup(rules: Rules, first: Bool, second: Bool, third: Bool) -> Int {
+  a = if first { rules.machines[0].trip_rating.units } else { 0 }
+  b = if second { rules.machines[1].trip_rating.units } else { 0 }
+  c = if third { rules.machines[2].trip_rating.units } else { 0 }
+  min(b + c, min(a + c, a + b))
+}
+
+pub spec fn backup_of(rules: Rules, lineup: Lineup) -> Int {
+  backup(rules, has(lineup, 0), has(lineup, 1), has(lineup, 2))
+}
+
+spec fn available_backup(rules: Rules, hour: Int) -> Int {
+  backup(
+    rules,
+    is_available(rules.machines[0], hour),
+    is_available(rules.machines[1], hour),
+    is_available(rules.machines[2], hour),
+  )
+}
+
+// After a trip the lineup holds the essential load, or else as much as the available machines
+// would.
+pub spec fn protects(rules: Rules, hour: Int, lineup: Lineup) -> Bool {
+  0 <= hour < rules.essentials.size
+    and backup_of(rules, lineup) >= min(rules.essentials[hour].units, available_backup(rules, hour))
+}
+
+// It would be valid if no load were essential.
+pub spec fn is_valid_but_for_trips(rules: Rules, schedule: [Lineup]) -> Bool {
   keeps_machine_rules(rules, schedule)
     and every hour in 0..schedule.size { covers(rules, hour, schedule[hour]) }
 }
 
-// The schedule really does this in that hour.
+pub spec fn is_valid(rules: Rules, schedule: [Lineup]) -> Bool {
+  is_valid_but_for_trips(rules, schedule)
+    and every hour in 0..schedule.size { protects(rules, hour, schedule[hour]) }
+}
+
+// The schedule really does this in that hour. Load at risk is only named if nothing else is wrong.
 pub spec fn commits(rules: Rules, schedule: [Lineup], hour: Int, fault: Fault) -> Bool {
   0 <= hour < schedule.size and match fault {
     :runs_in_maintenance(machine) =>
@@ -103,12 +137,16 @@ pub spec fn commits(rules: Rules, schedule: [Lineup], hour: Int, fault: Fault) -
     :stops_too_soon(machine) =>
       not runs(rules, schedule, machine, hour) and not treats_well(rules, schedule, machine, hour)
     :avoidable_shortfall => not covers(rules, hour, schedule[hour])
+    :avoidable_risk => not protects(rules, hour, schedule[hour])
+      and covers(rules, hour, schedule[hour])
+      and every machine in 0..machine_count { treats_well(rules, schedule, machine, hour) }
   }
 }
 
 pub spec fn is_valid_until(rules: Rules, schedule: [Lineup], hours: Int) -> Bool {
   hours <= schedule.size and every hour in 0..hours {
     covers(rules, hour, schedule[hour])
+      and protects(rules, hour, schedule[hour])
       and every machine in 0..machine_count { treats_well(rules, schedule, machine, hour) }
   }
 }
