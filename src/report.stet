@@ -10,8 +10,8 @@ import ./station { Station }
 import ./station_rules { serviced_when_due }
 import ./units { Kw }
 import ./wording {
-  are_hourly_rows, are_shortfalls, are_total_rows, cover_words, is_consistent, is_covered,
-  is_row_for, is_shortfall, is_word_for, shortfall_words,
+  are_hourly_rows, are_shortfalls, are_total_rows, cover_words, has_essential_load, is_consistent,
+  is_covered, is_row_for, is_shortfall, is_word_for, shortfall_words,
 }
 
 pub data Report {
@@ -101,25 +101,32 @@ fn Report.word(self, machine: Machine, hour: Size) -> Text {
   )
 }
 
-fn Report.hourly_row(self, hour: Size) -> List<Text> {
+fn kw_cell(power: Kw) -> Text {
+  if power > 0 { "{power}" } else { "-" }
+}
+
+fn Report.hourly_row(self, hour: Size, shows_trips: Bool) -> List<Text> {
   proved require is_consistent(self) and hour < @forecast.size
+  proved require shows_trips == has_essential_load(self)
   claim is_row_for(self, hour, result)
 
   lineup = @plan.chosen.lineups[hour]
   usage = @table.in_hour(hour, @rules.lineup_before(@plan.chosen.lineups, hour), lineup)
-  missing = @rules.shortfall(hour, lineup)
   engines = usage.running + usage.starting
-  [
+  var row: List<Text> = [
     "{@forecast[hour].time}",
     "{@forecast[hour].load_kw}",
     @word(0, hour),
     @word(1, hour),
     @word(2, hour),
-    if missing > 0 { "{missing}" } else { "-" },
-    "{engines}",
-    "{usage.boiler}",
-    @names_in(@plan.previous.lineups[hour]),
+    kw_cell(@rules.shortfall(hour, lineup)),
   ]
+  if shows_trips {
+    row.append([kw_cell(@rules.essentials[hour]), kw_cell(@rules.at_risk(hour, lineup))])
+  }
+
+  row.append(["{engines}", "{usage.boiler}", @names_in(@plan.previous.lineups[hour])])
+  row
 }
 
 fn Report.hourly_table(self) -> Text {
@@ -128,12 +135,20 @@ fn Report.hourly_table(self) -> Text {
     laid_out == result and are_hourly_rows(self, rows)
   }
 
-  var header: List<Text> = ["Hour", "Load kW", @name(0), @name(1), @name(2)]
-  header.append(["Short kW", "Engines L", "Boiler L", "Old module"])
+  shows_trips = @rules.has_essential_load()
+  var header: List<Text> = ["Hour", "Load kW", @name(0), @name(1), @name(2), "Short kW"]
+  var alignments: List<unicode.Align> = [:left, :right, :left, :left, :left, :right]
+  if shows_trips {
+    header.append(["Essential kW", "At risk kW"])
+    alignments.append([:right, :right])
+  }
+
+  header.append(["Engines L", "Boiler L", "Old module"])
+  alignments.append([:right, :right, :left])
 
   var rows: List<List<Text>> = [header]
-  for hour in 0..@forecast.size { rows.push(@hourly_row(hour)) }
-  unicode.format_table(rows, [:left, :right, :left, :left, :left, :right, :right, :right])
+  for hour in 0..@forecast.size { rows.push(@hourly_row(hour, shows_trips)) }
+  unicode.format_table(rows, alignments)
 }
 
 fn totals_row(title: Str, usage: Usage) -> List<Text> {

@@ -80,3 +80,22 @@ test "each way that the old schedule can be invalid is put in words" {
   expect Report { station, forecast, rules, table, plan }.text()
     .contains("The old one isn't valid: at 2027-06-21 {reason}.\n")
 }
+
+test "the essential load and what's at risk have columns, if any hour has an essential load" {
+  station = Station { ..plain_station(), essential_kw: 170 }
+  expect report_on(station, [0, 40, 180]).starts_with("""
+    Hour              Load kW  A      B      C      Short kW  Essential kW  At risk kW  Engines L  Boiler L  Old module
+    2027-06-21 00:00      0.0  START  -      -             -             -           -       7.00      0.00  A
+    2027-06-21 01:00     40.0  run    START  -             -          40.0           -      17.00      0.00  A
+    2027-06-21 02:00    180.0  run    run    START         -         170.0        10.0      47.00      0.00  C
+
+    """)
+  expect report_on(station, [0, 0]) == report_on(plain_station(), [0, 0])
+}
+
+test "an old schedule that leaves essential load at risk is explained" {
+  expect report_on(Station { ..plain_station(), essential_kw: 30 }, [0, 40]).contains(
+    "The old one isn't valid: "
+      + "at 2027-06-21 01:00 it leaves more essential load at risk than it has to.\n"
+  )
+}

@@ -49,6 +49,8 @@ pub fn Rules.of(station: Station, forecast: Forecast) -> Rules {
 
 pub fn Rules.hour_count(self) -> Size { @needs.size }
 
+pub fn Rules.has_essential_load(self) -> Bool { @essentials.any(essential => essential > 0) }
+
 // The machines that are running when the forecast begins.
 pub fn Rules.initial_lineup(self) -> Lineup {
   claim every machine in 0..machine_count {

@@ -4,7 +4,9 @@ import printf
 import ./fuel { Usage, start_fuel }
 import ./lineup { Machine, machine_count }
 import ./report { Report, Shortfall }
-import ./station_rules { are_rules_of, is_due, is_on, valid_harms_no_machine }
+import ./station_rules {
+  are_rules_of, essential_in, held_in_a_trip, is_due, is_on, valid_harms_no_machine,
+}
 import ./units { Kw, Litres }
 import ./validity { is_valid }
 
@@ -86,6 +88,43 @@ pub spec fn cover_words(report: Report, shortfalls: [Shortfall]) -> [u8] {
     + shortfalls.flat_map(shortfall => shortfall_words(report, shortfall))
 }
 
+spec fn essential(report: Report, hour: Int) -> Int {
+  demand = report.forecast.get(hour) else return 0
+  essential_in(report.station, demand)
+}
+
+pub spec fn has_essential_load(report: Report) -> Bool {
+  any hour in 0..report.forecast.size { essential(report, hour) > 0 }
+}
+
+spec fn hold_from(report: Report, machine: Machine, hour: Int) -> Int {
+  if is_running(report, machine, hour) {
+    held_in_a_trip(report.station.generators[machine])
+  } else {
+    0
+  }
+}
+
+// It's running, no other running machine holds more, and none before it holds as much. So with no
+// machine running, there's none.
+spec fn worst_trip_in(report: Report, hour: Int) -> Machine? {
+  a = hold_from(report, 0, hour)
+  b = hold_from(report, 1, hour)
+  c = hold_from(report, 2, hour)
+  if c > a and c > b { 2 } else if b > a { 1 } else if a > 0 { 0 } else { none }
+}
+
+// The essential load that the other running machines can't hold, in tenths of a kW.
+spec fn lost_if_trips(report: Report, machine: Machine, hour: Int) -> Int {
+  all = hold_from(report, 0, hour) + hold_from(report, 1, hour) + hold_from(report, 2, hour)
+  max(essential(report, hour) - (all - hold_from(report, machine, hour)), 0)
+}
+
+spec fn at_risk(report: Report, hour: Int) -> Int {
+  worst = worst_trip_in(report, hour) else return essential(report, hour)
+  lost_if_trips(report, worst, hour)
+}
+
 // The word for one machine in one hour. Maintenance goes by the time that's printed in that row.
 pub spec fn is_word_for(report: Report, machine: Machine, hour: Int, word: [u8]) -> Bool {
   demand = report.forecast.get(hour) else return false
@@ -105,8 +144,16 @@ spec fn shows_kw(cell: [u8], tenths: Int) -> Bool {
   Int.min_value() <= tenths <= Int.max_value() and cell == "{Kw.units(tenths)}"
 }
 
+spec fn shows_kw_or_dash(cell: [u8], tenths: Int) -> Bool {
+  if tenths > 0 { shows_kw(cell, tenths) } else { cell == "-" }
+}
+
 spec fn shows_litres(cell: [u8], hundredths: Int) -> Bool {
   Int.min_value() <= hundredths <= Int.max_value() and cell == "{Litres.units(hundredths)}"
+}
+
+spec fn column_count(report: Report) -> Int {
+  if has_essential_load(report) { 11 } else { 9 }
 }
 
 // The last cell, which names the old module's machines, is only tested.
@@ -115,13 +162,19 @@ pub spec fn is_row_for(report: Report, hour: Int, row: [Text]) -> Bool {
   lineup = report.plan.chosen.lineups.get(hour) else return false
   burns = report.table.hours.get(hour) else return false
   before = report.plan.chosen.lineups.get(hour - 1) else report.rules.initial_lineup()
-  row.size == 9
+  row.size == column_count(report)
     and row[0] == "{demand.time}"
     and row[1] == "{demand.load_kw}"
     and (every machine in 0..machine_count { is_word_for(report, machine, hour, row[2 + machine]) })
-    and (if lack(report, hour) > 0 { shows_kw(row[5], lack(report, hour)) } else { row[5] == "-" })
-    and shows_litres(row[6], burns[lineup].running.units + start_fuel(report.table, before, lineup))
-    and row[7] == "{burns[lineup].boiler}"
+    and shows_kw_or_dash(row[5], lack(report, hour))
+    and (not has_essential_load(report)
+      or (shows_kw_or_dash(row[6], essential(report, hour))
+        and shows_kw_or_dash(row[7], at_risk(report, hour))))
+    and shows_litres(
+      row[row.size - 3],
+      burns[lineup].running.units + start_fuel(report.table, before, lineup),
+    )
+    and row[row.size - 2] == "{burns[lineup].boiler}"
 }
 
 spec fn name_of(report: Report, machine: Machine) -> [u8] {
@@ -131,7 +184,7 @@ spec fn name_of(report: Report, machine: Machine) -> [u8] {
 // Each machine's words are below its own name, and there's a row for each hour, in order.
 pub spec fn are_hourly_rows(report: Report, rows: [List<Text>]) -> Bool {
   rows.size == report.forecast.size + 1
-    and rows[0].size == 9
+    and rows[0].size == column_count(report)
     and (every machine in 0..machine_count { rows[0][2 + machine] == name_of(report, machine) })
     and every hour in 0..report.forecast.size { is_row_for(report, hour, rows[hour + 1]) }
 }
