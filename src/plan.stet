@@ -1,15 +1,22 @@
-// Chooses between the schedule that the search proposes and the old module's.
+// Chooses between the schedule that the search proposes and the old module's, and works out what
+// trip cover costs.
 import ./fuel { FuelTable, Usage, fuel_of, is_usage_of }
 import ./lineup { Lineup }
 import ./rules { Breach, Rules, is_first_breach }
 import ./search
-import ./validity { is_valid }
+import ./validity { is_valid, is_valid_but_for_trips }
 
 pub data Schedule { lineups: List<Lineup>, usage: Usage }
 
 pub type Verdict = old_is_invalid(Breach) | old_burns_more | old_is_kept
 
-pub data Plan { chosen: Schedule, previous: Schedule, verdict: Verdict }
+pub data Plan {
+  chosen: Schedule,
+  previous: Schedule,
+  verdict: Verdict,
+  // The best schedule if no load were essential, or none if no load is.
+  unprotected: Schedule? = none,
+}
 
 spec fn is_counted(rules: Rules, table: FuelTable, schedule: Schedule) -> Bool {
   is_usage_of(schedule.usage, table, rules.initial_lineup(), schedule.lineups)
@@ -17,6 +24,22 @@ spec fn is_counted(rules: Rules, table: FuelTable, schedule: Schedule) -> Bool {
 
 fn Schedule.of(rules: Rules, table: FuelTable, lineups: [Lineup]) -> Schedule {
   Schedule { lineups, usage: table.usage(rules.initial_lineup(), lineups) }
+}
+
+spec fn is_best_unprotected(rules: Rules, table: FuelTable, schedule: Schedule) -> Bool {
+  is_valid_but_for_trips(rules, schedule.lineups)
+    and is_counted(rules, table, schedule)
+    and every rival: List<Lineup> {
+      if is_valid_but_for_trips(rules, rival) {
+        schedule.usage.exact_total() <= fuel_of(table, rules.initial_lineup(), rival)
+      }
+    }
+}
+
+fn best_unprotected(rules: Rules, table: FuelTable) -> Schedule {
+  claim is_best_unprotected(rules, table, result)
+
+  Schedule.of(rules, table, search.cheapest(rules.without_essential_load(), table))
 }
 
 // A tie goes to the old schedule, since there's nothing to gain by changing it.
@@ -49,6 +72,15 @@ pub fn Plan.of(rules: Rules, table: FuelTable, old_lineups: [Lineup]) -> Plan {
     result.chosen.usage.exact_total() < result.previous.usage.exact_total()
   }
 
+  claim (result.unprotected is not none) == rules.has_essential_load()
+  claim if result.unprotected is some(unprotected) {
+    is_best_unprotected(rules, table, unprotected)
+      and unprotected.usage.exact_total() <= result.chosen.usage.exact_total()
+  }
+
   proposed = search.cheapest(rules, table)
-  choose(rules, Schedule.of(rules, table, proposed), Schedule.of(rules, table, old_lineups))
+  var plan =
+    choose(rules, Schedule.of(rules, table, proposed), Schedule.of(rules, table, old_lineups))
+  if rules.has_essential_load() { plan.unprotected = best_unprotected(rules, table) }
+  plan
 }

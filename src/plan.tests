@@ -207,6 +207,16 @@ fn expect_best_plan(world: World, previous: [Lineup; 4]) {
   expect plan.previous.usage.total().units == world.fuel(previous)
   expect (plan.verdict is :old_is_kept)
     == (valid.has(previous) and world.fuel(previous) == least_fuel)
+
+  if world.hours.all(hour => min(hour.essential else world.essential, hour.load) == 0) {
+    expect plan.unprotected is none
+    return
+  }
+
+  var carefree = World { ..world, essential: 0 }
+  for edit hour in carefree.hours { hour.essential = none }
+  expect plan.unprotected.map(schedule => schedule.usage.total().units)
+    == carefree.valid_schedules().map(schedule => world.fuel(schedule)).min()
 }
 
 test "the plan is the best of every schedule in a small world" (

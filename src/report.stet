@@ -1,4 +1,5 @@
-// The text that the technician reads: the hourly schedule, both fuel totals and any shortfall.
+// The text that the technician reads: the hourly schedule, both fuel totals, any shortfall and
+// the trip cover.
 import printf
 import unicode
 import ./forecast { Forecast }
@@ -11,7 +12,7 @@ import ./station_rules { serviced_when_due }
 import ./units { Kw }
 import ./wording {
   are_hourly_rows, are_shortfalls, are_total_rows, cover_words, has_essential_load, is_consistent,
-  is_covered, is_row_for, is_shortfall, is_word_for, shortfall_words,
+  is_covered, is_row_for, is_shortfall, is_word_for, shortfall_words, trip_words,
 }
 
 pub data Report {
@@ -50,14 +51,27 @@ pub fn Report.text(self) -> Text {
   claim last Report.hourly_table(self) returned hourly
     and last Report.totals_table(self) returned totals
     and last Report.verdict_line(self) returned verdict
-    and result == hourly + "\n" + totals + "\n" + verdict + "\n" + cover_words(self, @shortfalls())
+    and result
+      == hourly
+        + "\n"
+        + totals
+        + "\n"
+        + verdict
+        + "\n"
+        + cover_words(self, @shortfalls())
+        + trip_words(self)
 
-  sections: List<Text> = [
+  var sections: List<Text> = [
     @hourly_table(),
     @totals_table(),
     @verdict_line(),
     @shortfall_lines(@shortfalls()),
   ]
+  if @plan.unprotected is some(unprotected) {
+    cost = @plan.chosen.usage.total() - unprotected.usage.total()
+    sections.push("Trip cover costs {cost} L.\n")
+  }
+
   sections.join("\n")
 }
 

@@ -99,3 +99,10 @@ test "an old schedule that leaves essential load at risk is explained" {
       + "at 2027-06-21 01:00 it leaves more essential load at risk than it has to.\n"
   )
 }
+
+test "trip cover costs the fuel that the schedule would save without it" {
+  // B has to start, and to idle beside A, for 5 litres and 2 more in each hour.
+  (load, cost): (Power, Str) = each((40, "9.00"), (400, "0.00"))
+  expect report_on(Station { ..plain_station(), essential_kw: 30 }, [load, load])
+    .contains("\n\nTrip cover costs {cost} L.\n")
+}

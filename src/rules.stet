@@ -51,6 +51,10 @@ pub fn Rules.hour_count(self) -> Size { @needs.size }
 
 pub fn Rules.has_essential_load(self) -> Bool { @essentials.any(essential => essential > 0) }
 
+pub fn Rules.without_essential_load(self) -> Rules {
+  Rules { ..self, essentials: List.filled<Power>(@hour_count(), 0) }
+}
+
 // The machines that are running when the forecast begins.
 pub fn Rules.initial_lineup(self) -> Lineup {
   claim every machine in 0..machine_count {

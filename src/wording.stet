@@ -14,6 +14,7 @@ import ./validity { is_valid }
 pub spec fn is_consistent(report: Report) -> Bool {
   are_rules_of(report.rules, report.station, report.forecast)
     and is_valid(report.rules, report.plan.chosen.lineups)
+    and (report.plan.unprotected is not none) == report.rules.has_essential_load()
 }
 
 spec fn is_running(report: Report, machine: Machine, hour: Int) -> Bool {
@@ -123,6 +124,15 @@ spec fn lost_if_trips(report: Report, machine: Machine, hour: Int) -> Int {
 spec fn at_risk(report: Report, hour: Int) -> Int {
   worst = worst_trip_in(report, hour) else return essential(report, hour)
   lost_if_trips(report, worst, hour)
+}
+
+// The report's last section, with the blank line before it.
+pub spec fn trip_words(report: Report) -> [u8] {
+  if not has_essential_load(report) { return [] }
+  unprotected = report.plan.unprotected else return []
+  cost = report.plan.chosen.usage.exact_total() - unprotected.usage.exact_total()
+  if not (Int.min_value() <= cost <= Int.max_value()) { return [] }
+  "\nTrip cover costs {Litres.units(cost)} L.\n"
 }
 
 // The word for one machine in one hour. Maintenance goes by the time that's printed in that row.
