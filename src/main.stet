@@ -1,7 +1,8 @@
 // generators STATION FORECAST
 //
 // Prints an hourly schedule for the generators, and its fuel beside the old module's. Exits with 1
-// if an hour is short, with 2 for bad input and with 3 if output was lost.
+// if an hour is short, with 2 for bad input, with 3 if output was lost, and with 4 if no hour is
+// short but some essential load is at risk.
 import cli
 import io
 import system
@@ -14,12 +15,12 @@ import ./rules { Rules }
 import ./station { Station }
 import ./station_rules { is_impossible }
 import ./thresholds { is_replay, old_schedule }
-import ./wording { is_consistent, is_covered }
+import ./wording { is_consistent, is_covered, is_protected }
 
 // Schedules the station's three generators across a forecast.
 data Options {
   station: cli.File,   // a JSON file of the generators, the boiler and the reserve
-  forecast: cli.File,  // a CSV file with the columns time, load_kw and heat_kw
+  forecast: cli.File,  // a CSV file with the columns time, load_kw, heat_kw and maybe essential_kw
 }
 
 Options is cli.Cli { station as "STATION", forecast as "FORECAST" }
@@ -66,8 +67,14 @@ spec fn is_input_bad() -> Bool {
       and is_impossible(station, forecast))
 }
 
-// Returns whether every hour is covered.
-fn run(options: Options) -> Bool {
+// A shortfall comes before load at risk.
+table Supply | exit_code: u8 {
+  safe       | 0
+  short      | 1
+  at_risk    | 4
+}
+
+fn run(options: Options) -> Supply {
   station = read_station(options.station)
   forecast = read_forecast(options.forecast)
   rules = Rules.of(station, forecast) catch e { fail bad_input("{options.station}: {e}") }
@@ -79,13 +86,16 @@ fn run(options: Options) -> Bool {
     fail Failure { exit_code: 3, message: "the output is incomplete: {e}" }
   }
 
-  report.shortfalls().is_empty()
+  if not report.shortfalls().is_empty() { return :short }
+  if report.risks().is_empty() { :safe } else { :at_risk }
 }
 
-spec fn is_printed(covered: Bool) -> Bool {
-  io.write_stdout returned _
-    and last Report.text(printed) returned _
-    and is_covered(printed) == covered
+spec fn is_printed(supply: Supply) -> Bool {
+  io.write_stdout returned _ and last Report.text(printed) returned _ and match supply {
+    :safe => is_covered(printed) and is_protected(printed)
+    :short => not is_covered(printed)
+    :at_risk => is_covered(printed) and not is_protected(printed)
+  }
 }
 
 fn main() -> u8 {
@@ -99,17 +109,18 @@ fn main() -> u8 {
 
   // A command line that's wrong, or asks for help, gets its exit code from `cli.report`.
   claim cli.read<Options> failed _ or match result {
-    0 => is_printed(covered: true)
-    1 => is_printed(covered: false)
+    0 => is_printed(:safe)
+    1 => is_printed(:short)
     2 => is_input_bad()
     3 => io.write_stdout failed _
+    4 => is_printed(:at_risk)
     else => false
   }
 
   options = cli.read<Options>("generators") catch e { return cli.report(e) }
-  has_cover = run(options) catch failure {
+  supply = run(options) catch failure {
     return io.report(failure.exit_code, "generators: {system.unquoted_line(failure.message)}")
   }
 
-  if has_cover { 0 } else { 1 }
+  supply.exit_code
 }

@@ -5,6 +5,7 @@ import ./model { Engine, Hour, World, draw_world, is_on, kw_text, litres_text, n
 const example_station: [u8] = embed "../example/station.json"
 const example_forecast: [u8] = embed "../example/forecast.csv"
 const header = "time,load_kw,heat_kw\n"
+const essential_header = "time,load_kw,heat_kw,essential_kw\n"
 
 fn with_example(scene: fn()) {
   files: [(Str, [u8]); 2] = [("station.json", example_station), ("forecast.csv", example_forecast)]
@@ -32,6 +33,16 @@ test "a shortfall is reported, and the exit code is 1" with scenarios {
     result = schedule()
     expect result.exit_code == 1
     expect result.stdout.ends_with("2027-06-21 18:00  0.1 kW short, all of it reserve\n")
+  })
+}
+
+test "load at risk gives the exit code 4, unless an hour is short" with scenarios {
+  (load, exit_code): (Str, u8) = each(("310", 4), ("310.1", 1))
+  with_example(() => {
+    write_file("forecast.csv", "{essential_header}2027-06-21 18:00,{load},0,160.1\n")
+    result = schedule()
+    expect result.exit_code == exit_code
+    expect result.stdout.ends_with("2027-06-21 18:00 for 1 hour  0.1 kW lost if Emperor trips\n")
   })
 }
 

@@ -11,8 +11,9 @@ import ./station { Station }
 import ./station_rules { serviced_when_due }
 import ./units { Kw }
 import ./wording {
-  are_hourly_rows, are_shortfalls, are_total_rows, cover_words, has_essential_load, is_consistent,
-  is_covered, is_row_for, is_shortfall, is_word_for, shortfall_words, trip_words,
+  are_hourly_rows, are_risks, are_shortfalls, are_total_rows, cover_words, has_essential_load,
+  is_consistent, is_covered, is_protected, is_row_for, is_shortfall, is_word_for, protection_words,
+  risk_words, shortfall_words, trip_words,
 }
 
 pub data Report {
@@ -46,6 +47,35 @@ pub fn Report.shortfalls(self) -> List<Shortfall> {
   shortfalls
 }
 
+// A stretch of hours in which the same trip would lose the same load. `until` is the hour after it,
+// and `worst_trip` is none if no machine is running.
+pub data Risk { from: Int, until: Int, lost: Kw, worst_trip: Machine? }
+
+pub fn Report.risks(self) -> List<Risk> {
+  proved require is_consistent(self)
+  claim are_risks(self, result, @forecast.size)
+  claim result.is_empty() == is_protected(self)
+
+  var risks = List<Risk>()
+  for hour, lineup in @plan.chosen.lineups {
+    invariant are_risks(self, risks, hour)
+
+    lost = @rules.at_risk(hour, lineup)
+    if lost == 0 { continue }
+    worst_trip = @rules.worst_trip(lineup)
+    if risks.last() is some(last)
+        and last.until == hour
+        and last.lost == lost
+        and last.worst_trip == worst_trip {
+      risks[risks.size - 1].until += 1
+    } else {
+      risks.push(Risk { from: hour, until: hour + 1, lost, worst_trip })
+    }
+  }
+
+  risks
+}
+
 pub fn Report.text(self) -> Text {
   proved require is_consistent(self)
   claim last Report.hourly_table(self) returned hourly
@@ -59,7 +89,7 @@ pub fn Report.text(self) -> Text {
         + verdict
         + "\n"
         + cover_words(self, @shortfalls())
-        + trip_words(self)
+        + trip_words(self, @risks())
 
   var sections: List<Text> = [
     @hourly_table(),
@@ -69,7 +99,7 @@ pub fn Report.text(self) -> Text {
   ]
   if @plan.unprotected is some(unprotected) {
     cost = @plan.chosen.usage.total() - unprotected.usage.total()
-    sections.push("Trip cover costs {cost} L.\n")
+    sections.push("Trip cover costs {cost} L.\n" + @risk_lines(@risks()))
   }
 
   sections.join("\n")
@@ -228,5 +258,30 @@ fn Report.shortfall_lines(self, shortfalls: [Shortfall]) -> Text {
   var lines = "SHORTFALL in {shortfalls.size.with_noun("hour", "hours")}, "
   lines.add("even with every machine running that may:\n")
   for shortfall in shortfalls { lines.add(@shortfall_line(shortfall)) }
+  lines
+}
+
+fn Report.risk_line(self, risk: Risk) -> Text {
+  claim result == risk_words(self, risk)
+
+  cause = if risk.worst_trip is some(machine) {
+    "if {@name(machine)} trips"
+  } else {
+    "with no machine running"
+  }
+
+  length = (risk.until - risk.from).with_noun("hour", "hours")
+  "{@forecast[risk.from].time} for {length}  {risk.lost} kW lost {cause}\n"
+}
+
+fn Report.risk_lines(self, risks: [Risk]) -> Text {
+  claim result == protection_words(self, risks)
+
+  if risks.is_empty() { return "The essential load survives a trip in every hour.\n" }
+
+  hour_count = risks.sum(risk => risk.until - risk.from)
+  var lines = "AT RISK in {hour_count.with_noun("hour", "hours")}, "
+  lines.add("even with every machine running that may:\n")
+  for risk in risks { lines.add(@risk_line(risk)) }
   lines
 }

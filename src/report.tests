@@ -106,3 +106,19 @@ test "trip cover costs the fuel that the schedule would save without it" {
   expect report_on(Station { ..plain_station(), essential_kw: 30 }, [load, load])
     .contains("\n\nTrip cover costs {cost} L.\n")
 }
+
+test "hours at risk share a line only if they're consecutive and alike" {
+  var station = Station { ..plain_station(), essential_kw: 170 }
+  station.generators[1].maintenance = [maintenance(5, 8)]
+  station.generators[2].maintenance = [maintenance(6, 8)]
+  station.generators[0].maintenance = [maintenance(7, 8)]
+  expect report_on(station, [180, 190, 40, 180, 165, 65, 5, 5]).ends_with("""
+    AT RISK in 7 hours, even with every machine running that may:
+    2027-06-21 00:00 for 2 hours  10.0 kW lost if C trips
+    2027-06-21 03:00 for 1 hour  10.0 kW lost if C trips
+    2027-06-21 04:00 for 2 hours  5.0 kW lost if C trips
+    2027-06-21 06:00 for 1 hour  5.0 kW lost if A trips
+    2027-06-21 07:00 for 1 hour  5.0 kW lost with no machine running
+
+    """)
+}

@@ -3,7 +3,7 @@
 import printf
 import ./fuel { Usage, start_fuel }
 import ./lineup { Machine, machine_count }
-import ./report { Report, Shortfall }
+import ./report { Report, Risk, Shortfall }
 import ./station_rules {
   are_rules_of, essential_in, held_in_a_trip, is_due, is_on, valid_harms_no_machine,
 }
@@ -72,19 +72,17 @@ pub spec fn shortfall_words(report: Report, shortfall: Shortfall) -> [u8] {
   }
 }
 
+spec fn hours_words(count: Int) -> [u8] {
+  if count == 1 { "1 hour" } else { decimal_with_commas(count) + " hours" }
+}
+
 pub spec fn cover_words(report: Report, shortfalls: [Shortfall]) -> [u8] {
   if shortfalls.is_empty() {
     return "The load and the reserve are covered in every hour.\n"
   }
 
-  hours = if shortfalls.size == 1 {
-    "1 hour"
-  } else {
-    decimal_with_commas(shortfalls.size) + " hours"
-  }
-
   "SHORTFALL in "
-    + hours
+    + hours_words(shortfalls.size)
     + ", even with every machine running that may:\n"
     + shortfalls.flat_map(shortfall => shortfall_words(report, shortfall))
 }
@@ -126,13 +124,66 @@ spec fn at_risk(report: Report, hour: Int) -> Int {
   lost_if_trips(report, worst, hour)
 }
 
+pub spec fn is_protected(report: Report) -> Bool {
+  every hour in 0..report.forecast.size { at_risk(report, hour) <= 0 }
+}
+
+spec fn is_risk(report: Report, risk: Risk) -> Bool {
+  0 <= risk.from < risk.until and risk.lost > 0 and every hour in risk.from..risk.until {
+    at_risk(report, hour) == risk.lost.units and worst_trip_in(report, hour) == risk.worst_trip
+  }
+}
+
+// They're in order, and couldn't share a line.
+spec fn are_apart(earlier: Risk, later: Risk) -> Bool {
+  earlier.until < later.from
+    or (earlier.until == later.from
+      and (earlier.lost != later.lost or earlier.worst_trip != later.worst_trip))
+}
+
+pub spec fn hours_listed(risks: [Risk]) -> Int { risks.sum(risk => risk.until - risk.from) }
+
+spec fn hours_at_risk(report: Report, hours: Int) -> Int {
+  if hours <= 0 { return 0 }
+  hours_at_risk(report, hours - 1) + if at_risk(report, hours - 1) > 0 { 1 } else { 0 }
+}
+
+// Of the first `hours` hours, each that's at risk is in one line, and no other hour is.
+pub spec fn are_risks(report: Report, risks: [Risk], hours: Int) -> Bool {
+  (every risk in risks { is_risk(report, risk) and risk.until <= hours })
+    and (every index in 1..risks.size { are_apart(risks[index - 1], risks[index]) })
+    and hours_listed(risks) == hours_at_risk(report, hours)
+    and every hour in 0..hours {
+      if at_risk(report, hour) > 0 { risks.any(risk => risk.from <= hour < risk.until) }
+    }
+}
+
+pub spec fn risk_words(report: Report, risk: Risk) -> [u8] {
+  demand = report.forecast.get(risk.from) else return []
+  opening = "{demand.time} for " + hours_words(risk.until - risk.from) + "  {risk.lost} kW lost "
+  if risk.worst_trip is some(machine) {
+    opening + "if " + name_of(report, machine) + " trips\n"
+  } else {
+    opening + "with no machine running\n"
+  }
+}
+
+pub spec fn protection_words(report: Report, risks: [Risk]) -> [u8] {
+  if risks.is_empty() { return "The essential load survives a trip in every hour.\n" }
+
+  "AT RISK in "
+    + hours_words(hours_listed(risks))
+    + ", even with every machine running that may:\n"
+    + risks.flat_map(risk => risk_words(report, risk))
+}
+
 // The report's last section, with the blank line before it.
-pub spec fn trip_words(report: Report) -> [u8] {
+pub spec fn trip_words(report: Report, risks: [Risk]) -> [u8] {
   if not has_essential_load(report) { return [] }
   unprotected = report.plan.unprotected else return []
   cost = report.plan.chosen.usage.exact_total() - unprotected.usage.exact_total()
   if not (Int.min_value() <= cost <= Int.max_value()) { return [] }
-  "\nTrip cover costs {Litres.units(cost)} L.\n"
+  "\nTrip cover costs {Litres.units(cost)} L.\n" + protection_words(report, risks)
 }
 
 // The word for one machine in one hour. Maintenance goes by the time that's printed in that row.
