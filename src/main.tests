@@ -1,6 +1,9 @@
 // These tests run the real main on a simulated machine.
 import server/scenarios { CommandResult, run_command, start_command, write_file }
-import ./model { Engine, Hour, World, draw_world, is_on, kw_text, litres_text, names, time_text }
+import ./model {
+  Engine, Hour, World, draw_world, draw_world_with_trips, is_on, kw_text, litres_text, names,
+  time_text,
+}
 
 const example_station: [u8] = embed "../example/station.json"
 const example_forecast: [u8] = embed "../example/forecast.csv"
@@ -535,6 +538,14 @@ fn read_schedule(world: World, stdout: Str) -> List<Int> {
 
 fn World.set_before(self, sets: [Int], hour: Int) -> Int { sets.get(hour - 1) else @first_set() }
 
+fn World.has_essential(self) -> Bool {
+  any hour in 0..@hours.size { @essential_load(hour) > 0 }
+}
+
+fn kw_or_dash(tenths: Int) -> Text {
+  if tenths > 0 { kw_text(tenths) } else { "-" }
+}
+
 fn World.hourly_line(self, chosen: [Int], old_set: Int, hour: Int) -> Text {
   before = @set_before(chosen, hour)
   words = [0, 1, 2].map(number => match (is_on(before, number), is_on(chosen[hour], number)) {
@@ -544,11 +555,15 @@ fn World.hourly_line(self, chosen: [Int], old_set: Int, hour: Int) -> Text {
     (false, false) => if @engines[number].is_serviced(hour) { "maint" } else { "-" }
   })
 
-  lack = @lack(hour, chosen[hour])
+  var powers: List<Int> = [@lack(hour, chosen[hour])]
+  if @has_essential() {
+    powers.append([@essential_load(hour), @risk(hour, chosen[hour])])
+  }
+
   cost = @cost(hour, before, chosen[hour])
   old_names = [0, 1, 2].filter(number => is_on(old_set, number)).map(number => names[number])
   "{time_text(hour)} {kw_text(@hours[hour].load)} {words.join(" ")} "
-    + "{if lack > 0 { kw_text(lack) } else { "-" }} "
+    + "{powers.map(kw_or_dash).join(" ")} "
     + "{litres_text(cost.running + cost.starting)} {litres_text(cost.boiler)} "
     + "{if old_set == 0 { "-" } else { old_names.join("+") }}"
 }
@@ -589,7 +604,44 @@ fn World.cover_lines(self, chosen: [Int]) -> List<Text> {
   lines
 }
 
-type Outcome = refused | old_kept | old_burns_more | old_invalid | short | covered | stop_for_job
+// What an hour's line would end with, or "" if nothing is at risk.
+fn World.loss(self, hour: Int, set: Int) -> Text {
+  if @risk(hour, set) == 0 { return "" }
+  cause =
+    @trips(set).first().map(number => "if {names[number]} trips") else "with no machine running"
+  "{kw_text(@risk(hour, set))} kW lost {cause}"
+}
+
+fn World.risk_lines(self, chosen: [Int]) -> List<Text> {
+  losses = List.filled_by(chosen.size, hour => @loss(hour, chosen[hour]))
+  hour_count = losses.count(loss => loss != "")
+  if hour_count == 0 { return ["The essential load survives a trip in every hour."] }
+
+  var lines: List<Text> = [
+    "AT RISK in {hour_count.with_noun("hour")}, even with every machine running that may:",
+  ]
+  for hour, loss in losses {
+    if loss == "" or (hour > 0 and losses[hour - 1] == loss) { continue }
+    length = losses[hour..].find_where(later => later != loss) else (losses.size - hour)
+    lines.push("{time_text(hour)} for {length.with_noun("hour")} {loss}")
+  }
+
+  lines
+}
+
+type Outcome =
+  | refused
+  | old_kept
+  | old_burns_more
+  | old_invalid
+  | short
+  | covered
+  | stop_for_job
+  | protected
+  | at_risk_alone
+  | at_risk_and_short
+  | cover_is_free
+  | cover_costs_fuel
 
 fn expect_right_report(world: World, tries_all: Bool) -> List<Outcome> {
   write_file("station.json", world.station_file())
@@ -601,7 +653,8 @@ fn expect_right_report(world: World, tries_all: Bool) -> List<Outcome> {
     return [:refused]
   }
 
-  expect result.exit_code == (if best.lack > 0 { 1 } else { 0 }) and result.stderr == ""
+  exit_code: u8 = if best.lack > 0 { 1 } else if best.risk > 0 { 4 } else { 0 }
+  expect result.exit_code == exit_code and result.stderr == ""
   chosen = read_schedule(world, result.stdout)
   expect world.score(chosen) == best
 
@@ -612,14 +665,17 @@ fn expect_right_report(world: World, tries_all: Bool) -> List<Outcome> {
   (outcome, verdict): (Outcome, Text) = if world.score(previous) == best {
     expect chosen == previous
     (:old_kept, "The old schedule is kept: it's valid, and the search found none that burns less.")
-  } else if world.score(previous)?.lack == best.lack {
+  } else if world.score(previous) is some(old_score)
+      and old_score.lack == best.lack
+      and old_score.risk == best.risk {
     (:old_burns_more, "{comparison} The old one is valid too.")
   } else {
     (:old_invalid, "{comparison} The old one isn't valid")
   }
 
+  trip_columns = if world.has_essential() { " Essential kW At risk kW" } else { "" }
   var expected: List<Text> = [
-    "Hour Load kW {names.join(" ")} Short kW Engines L Boiler L Old module",
+    "Hour Load kW {names.join(" ")} Short kW{trip_columns} Engines L Boiler L Old module",
   ]
   for hour, old_set in previous { expected.push(world.hourly_line(chosen, old_set, hour)) }
   expected.append([
@@ -633,11 +689,29 @@ fn expect_right_report(world: World, tries_all: Bool) -> List<Outcome> {
   ])
   expected.append(world.cover_lines(chosen))
 
+  var outcomes: List<Outcome> = [outcome, if best.lack > 0 { :short } else { :covered }]
+  if world.has_essential() {
+    carefree = world.without_essential_load().best_score(tries_all) else panic("it has fewer rules")
+    expect carefree.lack == best.lack
+    expected.append(["", "Trip cover costs {litres_text(best.fuel - carefree.fuel)} L."])
+    expected.append(world.risk_lines(chosen))
+
+    outcomes.push(if best.fuel > carefree.fuel { :cover_costs_fuel } else { :cover_is_free })
+    outcomes.push(
+      if best.risk == 0 {
+        :protected
+      } else if best.lack > 0 {
+        :at_risk_and_short
+      } else {
+        :at_risk_alone
+      }
+    )
+  }
+
   // The padding, and the reason that an old schedule is invalid, are left to report.tests.
   printed = result.stdout.lines().map(line => line.cut_text(": at ").0.words().list().join(" "))
   expect printed == expected
 
-  var outcomes: List<Outcome> = [outcome, if best.lack > 0 { :short } else { :covered }]
   if result.stdout.contains("STOP/maint") { outcomes.push(:stop_for_job) }
   outcomes
 }
@@ -648,6 +722,7 @@ fn expect_right_reports(world_count: Int, hour_count: Int, tries_all: Bool) {
   with_example(
     () => for seed in 0..world_count {
       outcomes.extend(expect_right_report(draw_world(seed, hour_count), tries_all))
+      outcomes.extend(expect_right_report(draw_world_with_trips(seed, hour_count), tries_all))
     }
   )
 
@@ -670,6 +745,13 @@ test "the report has the best schedule for any length up to a week" (seed: Int, 
   with_example(
     () => _ = expect_right_report(draw_world(seed, 1 + extra_hours % 168), tries_all: false)
   )
+}
+
+test "the report has the best trip cover for any length up to a week" (seed: Int, extra_hours: u8)
+    with scenarios {
+  set_time_limit(120s)
+  world = draw_world_with_trips(seed, 1 + extra_hours % 168)
+  with_example(() => _ = expect_right_report(world, tries_all: false))
 }
 
 // The technician can't move the maintenance, so changes the figure that a refusal names, an hour at

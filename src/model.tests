@@ -1,5 +1,6 @@
 // A model of the whole command, for forecasts of any length and curves of any shape. It's written
-// from SPEC.md and NOTES.md, and uses none of the program's code or types, in Stet or in C.
+// from SPEC.md, NOTES.md and the tickets, and uses none of the program's code or types, in Stet or
+// in C.
 //
 // Power is in tenths of a kW, fuel in hundredths of a litre, and the boiler's rate in thousandths.
 import random
@@ -7,6 +8,7 @@ import time
 
 pub data Engine {
   rating: Int,
+  trip: Int? = none,
   fuel: List<Int>,
   heat: List<Int>,
   start_fuel: Int,
@@ -15,8 +17,15 @@ pub data Engine {
   jobs: List<(Int, Int)>,  // The first hour of maintenance, and the first hour after it.
 }
 
-pub data Hour { load: Int, heat: Int }
-pub data World { engines: List<Engine>, hours: List<Hour>, reserve: Int, boiler_rate: Int }
+pub data Hour { load: Int, heat: Int, essential: Int? = none }
+
+pub data World {
+  engines: List<Engine>,
+  hours: List<Hour>,
+  reserve: Int,
+  boiler_rate: Int,
+  essential: Int? = none,
+}
 
 // The engines that are on, as a bit for each.
 pub const sets: List<Int> = [0, 1, 2, 3, 4, 5, 6, 7]
@@ -101,8 +110,29 @@ pub fn World.lack(self, hour: Int, set: Int) -> Int {
   max(@hours[hour].load + @reserve - @capacity(set), 0)
 }
 
-// What a schedule falls short by and burns over all its hours. Less shortfall beats less fuel.
-pub data Score { lack: Int = 0, fuel: Int = 0 }
+pub fn World.essential_load(self, hour: Int) -> Int {
+  min(@hours[hour].essential else @essential else 0, @hours[hour].load)
+}
+
+fn Engine.holds(self) -> Int { @trip else @rating }
+
+// The engines that are on, from the worst trip down. The sort keeps equals in their order.
+pub fn World.trips(self, set: Int) -> List<Int> {
+  [0, 1, 2].filter(number => is_on(set, number)).sorted_by(number => -@engines[number].holds())
+}
+
+pub fn World.risk(self, hour: Int, set: Int) -> Int {
+  if @essential_load(hour) == 0 or set == 0 { return @essential_load(hour) }
+  max(@essential_load(hour) - @trips(set)[1..].sum(number => @engines[number].holds()), 0)
+}
+
+pub fn World.without_essential_load(self) -> World {
+  World { ..self, essential: none, hours: @hours.map(hour => Hour { ..hour, essential: none }) }
+}
+
+// What a schedule falls short by, leaves at risk and burns over all its hours. Less shortfall beats
+// less at risk, which beats less fuel.
+pub data Score { lack: Int = 0, risk: Int = 0, fuel: Int = 0 }
 Score is Ordered
 
 // Where some first hours of a schedule lead. A run's length is counted up to the minimum time.
@@ -127,10 +157,11 @@ fn World.play_on(self, play: Play, hour: Int, set: Int) -> Play? {
   }
 
   lack = play.score.lack + @lack(hour, set)
+  risk = play.score.risk + @risk(hour, set)
   Play {
     set,
     run_lengths,
-    score: Score { lack, fuel: play.score.fuel + @cost(hour, play.set, set).total() },
+    score: Score { lack, risk, fuel: play.score.fuel + @cost(hour, play.set, set).total() },
   }
 }
 
@@ -212,6 +243,27 @@ pub fn draw_world(seed: Int, hour_count: Int) -> World {
   World { engines, hours, reserve: rng.below(250) / grain * grain, boiler_rate: rng.below(300) }
 }
 
+// The same world with figures for trips, any of which may be left out. They're often in tens of kW,
+// so that machines tie, and what's at risk stays the same from hour to hour.
+pub fn draw_world_with_trips(seed: Int, hour_count: Int) -> World {
+  var world = draw_world(seed, hour_count), rng = random.new(~seed)
+  grain = if rng.below(3) == 0 { 1 } else { 100 }
+  if rng.below(4) > 0 { world.essential = rng.below(1500) / grain * grain }
+  for edit engine in world.engines {
+    if rng.below(2) == 0 { engine.trip = (300 + rng.below(500)) / grain * grain }
+  }
+
+  if rng.below(2) == 0 {
+    for edit hour in world.hours {
+      if rng.below(3) == 0 {
+        hour.essential = max(rng.below(2000) - 500, 0) / grain * grain
+      }
+    }
+  }
+
+  world
+}
+
 // The input files
 
 // The forecast begins six hours before a leap day.
@@ -250,21 +302,26 @@ fn Engine.json(self, name: Str) -> Text {
     ("maintenance", json_list(jobs)),
   ]
   if @running_for is some(hours) { fields.push(("running_for_hours", "{hours}")) }
+  if @trip is some(power) { fields.push(("trip_kw", kw_text(power))) }
   json_object(fields)
 }
 
 pub fn World.station_file(self) -> Text {
-  json_object([
+  var fields: List<(Str, Text)> = [
     ("reserve_kw", kw_text(@reserve)),
     ("boiler_litres_per_kwh", "0.{@boiler_rate.zero_pad(3)}"),
     ("generators", json_list([0, 1, 2].map(number => @engines[number].json(names[number])))),
-  ])
+  ]
+  if @essential is some(power) { fields.push(("essential_kw", kw_text(power))) }
+  json_object(fields)
 }
 
 // The columns are in an unusual order, and there's one to be ignored.
 pub fn World.forecast_file(self) -> Text {
-  var text = "heat_kw,wind,time,load_kw\n"
+  has_column = @hours.any(demand => demand.essential is not none)
+  var text = "{if has_column { "essential_kw," } else { "" }}heat_kw,wind,time,load_kw\n"
   for hour, demand in @hours {
+    if has_column { text.add("{demand.essential.map(kw_text) else ""},") }
     text.add("{kw_text(demand.heat)},gale,{time_text(hour)},{kw_text(demand.load)}\n")
   }
 
