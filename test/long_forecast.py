@@ -1,6 +1,6 @@
 #!/usr/bin/env python3
 """Runs the built program on a year's forecast with day-long minimum times, and checks the rules
-against what it prints."""
+against what it prints. Then it does so again with an essential load."""
 import json
 import os
 import random
@@ -37,8 +37,9 @@ generators = [
     }
     for name, rating in RATINGS.items()
 ]
+station = {"reserve_kw": RESERVE, "boiler_litres_per_kwh": 0.1, "generators": generators}
 with open("station.json", "w") as file:
-    json.dump({"reserve_kw": RESERVE, "boiler_litres_per_kwh": 0.1, "generators": generators}, file)
+    json.dump(station, file)
 with open("forecast.csv", "w") as file:
     file.write("time,load_kw,heat_kw\n")
     file.writelines(f"{clock(hour)},{load},90\n" for hour, load in enumerate(loads))
@@ -77,3 +78,38 @@ assert [line.split(",")[0] for line in shortfalls.splitlines()[1:]] == expected
 
 total = Decimal(totals.splitlines()[1].split()[-1])
 assert total == sum(Decimal(row[7]) + Decimal(row[8]) for row in rows)
+
+ESSENTIAL, TRIPS = 120, {"A": 66, "B": 100, "C": 90}
+for generator in generators:
+    generator["trip_kw"] = TRIPS[generator["name"]]
+with open("station.json", "w") as file:
+    json.dump({**station, "essential_kw": ESSENTIAL}, file)
+
+result = subprocess.run(command, capture_output=True, text=True, timeout=120)
+assert result.returncode == 1, result.stderr
+hourly, totals, _, covered_shortfalls, trips = result.stdout.split("\n\n")
+assert covered_shortfalls.splitlines() == shortfalls.splitlines()
+
+losses = []
+for hour, line in enumerate(hourly.splitlines()[1:]):
+    row, essential = line.split(), min(ESSENTIAL, loads[hour])
+    on = [name for name, word in zip(RATINGS, row[3:6]) if word in ("START", "run")]
+    worst = max(on, key=TRIPS.get)
+    lost = max(essential - sum(TRIPS[name] for name in on if name != worst), 0)
+    assert row[7:9] == [f"{essential}.0", f"{lost}.0" if lost else "-"], hour
+    if lost:
+        assert on == [name for name in RATINGS if not any(hour in job for job in jobs[name])], hour
+    losses.append((lost, worst))
+
+cost = Decimal(totals.splitlines()[1].split()[-1]) - total
+expected = [
+    f"Trip cover costs {cost} L.",
+    f"AT RISK in {sum(lost > 0 for lost, _ in losses):,} hours, "
+    "even with every machine running that may:",
+]
+for (lost, worst), stretch in groupby(range(HOURS), key=losses.__getitem__):
+    hours = list(stretch)
+    length = "1 hour" if len(hours) == 1 else f"{len(hours)} hours"
+    if lost:
+        expected.append(f"{clock(hours[0])} for {length}  {lost}.0 kW lost if {worst} trips")
+assert trips.splitlines() == expected
