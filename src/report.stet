@@ -91,18 +91,13 @@ pub fn Report.text(self) -> Text {
         + cover_words(self, @shortfalls())
         + trip_words(self, @risks())
 
-  var sections: List<Text> = [
+  sections: List<Text> = [
     @hourly_table(),
     @totals_table(),
     @verdict_line(),
     @shortfall_lines(@shortfalls()),
   ]
-  if @plan.unprotected is some(unprotected) {
-    cost = @plan.chosen.usage.total() - unprotected.usage.total()
-    sections.push("Trip cover costs {cost} L.\n" + @risk_lines(@risks()))
-  }
-
-  sections.join("\n")
+  sections.join("\n") + @trip_section(@risks())
 }
 
 // A name comes from a file, so it's kept from moving the terminal's cursor.
@@ -284,4 +279,14 @@ fn Report.risk_lines(self, risks: [Risk]) -> Text {
   lines.add("even with every machine running that may:\n")
   for risk in risks { lines.add(@risk_line(risk)) }
   lines
+}
+
+// It begins with a blank line, and is empty if no hour has an essential load.
+fn Report.trip_section(self, risks: [Risk]) -> Text {
+  proved require is_consistent(self)
+  claim result == trip_words(self, risks)
+
+  unprotected = @plan.unprotected else return ""
+  cost = @plan.chosen.usage.total() - unprotected.usage.total()
+  "\nTrip cover costs {cost} L.\n" + @risk_lines(risks)
 }
