@@ -15,7 +15,7 @@ import ./rules { Rules }
 import ./station { Station }
 import ./station_rules { is_impossible }
 import ./thresholds { is_replay, old_schedule }
-import ./wording { is_consistent, is_covered, is_protected }
+import ./wording { has_essential_load, is_consistent, is_covered, is_protected }
 
 // Schedules the station's three generators across a forecast.
 data Options {
@@ -82,6 +82,7 @@ fn run(options: Options) -> Supply {
   table = FuelTable.of(station, forecast)
   plan = Plan.of(rules, table, old_schedule(Plant.of(station), rules, forecast))
   report = Report { station, forecast, rules, table, plan }
+  prove rules.has_essential_load() == has_essential_load(report)
   io.write_stdout(report.text()) catch e {
     fail Failure { exit_code: 3, message: "the output is incomplete: {e}" }
   }

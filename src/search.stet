@@ -244,6 +244,8 @@ pub fn cheapest(rules: Rules, table: FuelTable) -> List<Lineup> {
     grid = search.grid(hour)
     proof index_leads_back(grid, state)
 
+    prove search.is_best(hour, state, lineups[grid.index_of(state)])
+
     // So the panic below can't happen.
     prove lineups[grid.index_of(state)] != dead_end
 

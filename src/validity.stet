@@ -159,10 +159,41 @@ pub proof fn no_shortfall_is_avoidable(rules: Rules, valid: [Lineup], rival: [Li
   claim power_of(rules, valid[hour]) >= min(rules.needs[hour].units, power_of(rules, rival[hour]))
 
   // The rival has no more than the available power, because it only runs available machines.
-  prove every machine in 0..machine_count {
-    if runs(rules, rival, machine, hour) { is_available(rules.machines[machine], hour) }
+  runs_only_available(rules, rival, hour)
+}
+
+// Whatever a valid schedule leaves at risk, so does every schedule that the machines can do.
+pub proof fn no_risk_is_avoidable(rules: Rules, valid: [Lineup], rival: [Lineup], hour: Size) {
+  require is_valid(rules, valid), keeps_machine_rules(rules, rival), hour < valid.size
+  claim backup_of(rules, valid[hour])
+    >= min(rules.essentials[hour].units, backup_of(rules, rival[hour]))
+
+  runs_only_available(rules, rival, hour)
+}
+
+// In each hour, a valid schedule is exactly as short as one that takes no notice of trips.
+pub proof fn trip_cover_adds_no_shortfall(
+  rules: Rules,
+  valid: [Lineup],
+  unprotected: [Lineup],
+  hour: Size,
+) {
+  require is_valid(rules, valid), is_valid_but_for_trips(rules, unprotected), hour < valid.size
+
+  spec need = rules.needs[hour].units
+  claim max(need - power_of(rules, valid[hour]), 0)
+    == max(need - power_of(rules, unprotected[hour]), 0)
+
+  runs_only_available(rules, valid, hour)
+  runs_only_available(rules, unprotected, hour)
+}
+
+pub proof fn runs_only_available(rules: Rules, schedule: [Lineup], hour: Int) {
+  require keeps_machine_rules(rules, schedule)
+  claim every machine in 0..machine_count {
+    if runs(rules, schedule, machine, hour) { is_available(rules.machines[machine], hour) }
   } by {
-    only_available_machines_run(rules, rival, machine, hour)
+    only_available_machines_run(rules, schedule, machine, hour)
   }
 }
 

@@ -4,17 +4,18 @@ import printf
 import ./fuel { Usage, start_fuel }
 import ./lineup { Machine, machine_count }
 import ./report { Report, Risk, Shortfall }
+import ./rules { is_flat_out }
 import ./station_rules {
   are_rules_of, essential_in, held_in_a_trip, is_due, is_on, valid_harms_no_machine,
 }
 import ./units { Kw, Litres }
-import ./validity { is_valid }
+import ./validity { is_valid, runs_only_available }
 
 // Its parts are all about the same station and forecast.
 pub spec fn is_consistent(report: Report) -> Bool {
   are_rules_of(report.rules, report.station, report.forecast)
     and is_valid(report.rules, report.plan.chosen.lineups)
-    and (report.plan.unprotected is not none) == report.rules.has_essential_load()
+    and (report.plan.unprotected is not none) == has_essential_load(report)
 }
 
 spec fn is_running(report: Report, machine: Machine, hour: Int) -> Bool {
@@ -302,4 +303,21 @@ pub proof fn obeying_runs_the_schedule(report: Report, machine: Machine, words: 
   if words.size > 0 {
     obeying_runs_the_schedule(report, machine, words[..words.size - 1])
   }
+}
+
+// Whichever machine trips, in whichever hour, either the others hold the essential load or a line
+// for that hour gives at least the amount that's lost.
+pub proof fn no_loss_goes_untold(report: Report, risks: [Risk], machine: Machine, hour: Size) {
+  require are_risks(report, risks, report.forecast.size), hour < report.forecast.size
+
+  spec lost = lost_if_trips(report, machine, hour)
+  claim lost == 0 or risks.any(risk => risk.from <= hour < risk.until and risk.lost.units >= lost)
+}
+
+// The list's heading is true: in an hour that's at risk, every machine is running that may.
+pub proof fn nothing_idles_while_at_risk(report: Report, hour: Size) {
+  require is_consistent(report), hour < report.forecast.size, at_risk(report, hour) > 0
+  claim is_flat_out(report.rules, hour, report.plan.chosen.lineups[hour])
+
+  runs_only_available(report.rules, report.plan.chosen.lineups, hour)
 }
