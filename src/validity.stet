@@ -192,23 +192,6 @@ pub proof fn runs_only_available(rules: Rules, schedule: [Lineup], hour: Int) {
   require keeps_machine_rules(rules, schedule)
   claim every machine in 0..machine_count {
     if runs(rules, schedule, machine, hour) { is_available(rules.machines[machine], hour) }
-  } by {
-    only_available_machines_run(rules, schedule, machine, hour)
-  }
-}
-
-proof fn only_available_machines_run(
-  rules: Rules,
-  schedule: [Lineup],
-  machine: Machine,
-  hour: Int,
-) {
-  require keeps_machine_rules(rules, schedule)
-  decreases hour + 1
-  claim if runs(rules, schedule, machine, hour) { is_available(rules.machines[machine], hour) }
-
-  if hour >= 0 {
-    only_available_machines_run(rules, schedule, machine, hour - 1)
   }
 }
 
