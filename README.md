@@ -3,7 +3,8 @@
 Schedules the starts and stops of a station's three generators across a forecast. It finds the
 valid schedule that burns least, counting running fuel, starting fuel and the boiler that makes up
 for missing waste heat. It prints that schedule by the hour, beside the one that the old C module's
-load thresholds would run, and both fuel totals.
+load thresholds would run, and both fuel totals. If you say what load is essential, the schedule
+also keeps that alive when a generator trips, and you see what that costs.
 
 The old module still computes each hour's running fuel and waste heat, in a sandbox. **The one in
 legacy/ is a stand-in,** since the station's own isn't to be had. It's written from SPEC.md's
@@ -41,17 +42,20 @@ earlier. A plain STOP is always outside that machine's maintenance. "Engines L" 
 fuel.
 
 The exit code is 0 if every hour is covered, 1 if the schedule has a shortfall, 2 for bad input or a
-missing main.foreign, and 3 if output was lost. A panic gives 101, and running out of memory 102.
+missing main.foreign, and 3 if output was lost. It's 4, in place of 0, if some essential load is at
+risk. A panic gives 101, and running out of memory 102.
 
 The **forecast** is CSV with a row for each hour, in order, and the columns `time`, `load_kw` and
-`heat_kw`. Its last line needs no line break. So a file that was cut short inside its last number
-can't be told from a whole one, and 110 kW may be read as 11.
+`heat_kw`, and optionally `essential_kw`. Its last line needs no line break. So a file that was cut
+short inside its last number can't be told from a whole one, and 110 kW may be read as 11.
 
-The **station** is JSON, with `reserve_kw`, `boiler_litres_per_kwh` and three `generators`:
+The **station** is JSON, with `reserve_kw`, `boiler_litres_per_kwh`, optionally `essential_kw`, and
+three `generators`:
 
 | Field | Meaning |
 |-|-|
 | `name`, `rating_kw` | What it's called, and the most that it can supply |
+| `trip_kw` | Optional. What it can hold when another machine trips. It's the rating if left out |
 | `litres_per_hour`, `heat_kw` | Its fuel and its waste heat at 0, 25, 50, 75 and 100% of the rating |
 | `start_litres` | What a start costs |
 | `min_run_hours` | How long it has to run once it's started, at least 1 |
@@ -62,33 +66,89 @@ The search is exact, and puts no limit on the forecast's length, though real one
 most. It's slowest when all three minimum times are about half that length. Then a week takes 0.4 s
 and 35 MB, and two weeks take 5 s and 450 MB. A longer forecast needs shorter minimum times, or it
 can run out of memory: a year takes 2 s with 24 hours for each machine, but a month takes 30 s and
-2.2 GB with 168.
+2.2 GB with 168. With an essential load the search runs twice, to price the cover. That takes up to
+twice as long, in about the same memory.
+
+## Trip cover
+
+Give the station an `essential_kw` for what must stay on, such as the boiler's pumps, the radio and
+the surgery. It's 0 if left out. For a flight or an operation, put a figure in the forecast's
+`essential_kw` column. Any figure there, even 0, replaces the station's for that hour, and an empty
+cell keeps the station's. An hour's *essential load* is that figure, or the hour's load if that's
+less. No reserve is added.
+
+A generator's `trip_kw` is above 0, may be above or below its rating, and affects nothing but trips.
+An hour's *worst trip* is the running machine with the greatest `trip_kw`, or the first of equals in
+the station file. What's *at risk* is the essential load less the other running machines' `trip_kw`,
+and never below 0. Stopped machines count for nothing. The schedule has as little at risk in each
+hour as maintenance and minimum times allow, even if it can only protect a part. The old module
+knows nothing of this, so its schedule is invalid if it leaves more at risk.
+
+This station has 35 kW of essential load, and Adelie can hold 66. The forecast raises that to 80 kW
+for an operation from 09:00 to 11:00, while Gentoo is in maintenance, and has 0 in its first and
+last hours.
+
+    tmp/main example/trip_station.json example/trip_forecast.csv
+
+```
+Hour              Load kW  Adelie  Gentoo      Emperor  Short kW  Essential kW  At risk kW  Engines L  Boiler L  Old module
+2027-06-22 07:00     85.0  -       run         -               -             -           -      23.96      0.00  Gentoo
+2027-06-22 08:00     82.0  START   run         -               -          35.0           -      26.41      0.00  Gentoo
+2027-06-22 09:00     81.0  run     STOP/maint  START           -          80.0        14.0      32.30      0.00  Emperor
+2027-06-22 10:00     86.0  run     maint       run             -          80.0        14.0      27.46      0.00  Emperor
+2027-06-22 11:00     98.0  run     maint       run             -          35.0           -      30.23      0.00  Emperor
+2027-06-22 12:00    106.0  STOP    maint       run             -             -           -      29.84      0.00  Emperor
+
+Fuel in litres  Running  Starting  Boiler   Total
+This schedule    162.70      7.50    0.00  170.20
+Old module       153.73      6.00    0.00  159.73
+
+This schedule burns 10.47 L more. The old one isn't valid: at 2027-06-22 08:00 it leaves more essential load at risk than it has to.
+
+The load and the reserve are covered in every hour.
+
+Trip cover costs 10.47 L.
+AT RISK in 2 hours, even with every machine running that may:
+2027-06-22 09:00 for 2 hours  14.0 kW lost if Emperor trips
+```
+
+The cost is this schedule's total less the total that you'd get with no essential load, and may be
+0.00. Consecutive hours share a line if they have the same amount at risk and the same worst trip.
+If no machine can run, the line ends `lost with no machine running`. If nothing is at risk, the list
+is replaced by `The essential load survives a trip in every hour.`
+
+The exit code here is 4. A shortfall still gives 1, with both lists printed. If no hour has an
+essential load above 0, the two columns and the last section are left out.
 
 ## What's proved
 
 A schedule is *valid* if no machine runs during its maintenance, stops before its minimum time or
-starts too near maintenance to finish it, and each hour's load and reserve are covered as fully as
-any such schedule could cover them. src/validity.stet says that exactly, src/station_rules.stet ties
-it to the station's figures and clock times, and src/wording.stet says what has to be printed.
+starts too near maintenance to finish it, each hour's load and reserve are covered as fully as any
+such schedule could cover them, and no such schedule has less essential load at risk in any hour.
+src/validity.stet says that exactly, src/station_rules.stet ties it to the station's figures and
+clock times, and src/wording.stet says what has to be printed.
 
 These hold for every station and forecast that have been read, if the command finishes.
 
 **The schedule**
-- The chosen schedule is valid, by the station's own ratings, reserve, maintenance, minimum times
-  and hours already run.
+- The chosen schedule is valid, by the station's own ratings, reserve, maintenance, minimum times,
+  hours already run and `trip_kw`, and each hour's essential load.
+- In each hour it's exactly as short as it would be with no essential load.
 - No valid schedule burns less. A start costs that machine's own starting fuel. Running fuel is what
   the C module answered for that station, those machines and that hour's load. The boiler burns what
   that hour's missing heat takes, to the nearest 0.01 L.
 - The old schedule is the C module's answers, when it's told each hour's load, the machines that ran
   in the hour before and those in maintenance.
 - The old schedule is judged invalid exactly when it is, and the fault that's found is a real one,
-  in the first hour that has any. A valid one is replaced only by one that burns less.
+  in the first hour that has any. It's load at risk only if that hour has no other fault. A valid
+  one is replaced only by one that burns less.
 - The station is refused exactly when a running machine has maintenance inside what's left of its
   minimum time. No schedule could then keep both rules until that time is up.
 
 **The report**
 - It has a row for each hour, in order, with the right time, load, shortfall and fuel, and each
-  machine's word in the column that has its name.
+  machine's word in the column that has its name. The rows have the essential load and what's at
+  risk exactly if some hour has an essential load, and the report then has its last section.
 - Starting a machine at each START, and stopping it at each STOP or `STOP/maint`, runs exactly the
   chosen schedule, whose fuel is printed. `run` means that a machine stays on.
 - A machine's word has `maint` in it in every hour of its maintenance, and in no other. That word is
@@ -96,8 +156,16 @@ These hold for every station and forecast that have been read, if the command fi
 - Both totals are the same sum of running, starting and boiler fuel, and each part is right.
 - Each hour that's short is listed once, in order, with its amount and the load to shed, and no
   other hour is. It says that every hour is covered only if that's so.
-- The exit code is 0 only if the report was written and every hour is covered, and 1 only if it was
-  written and some hour is short. It's 3 only if writing failed. It's 2 only if a file couldn't be
+- Whichever machine trips, in whichever hour, the others hold the essential load or that hour is
+  listed with at least the amount that's lost. It says that the load survives only if that's so.
+- Each hour that's at risk is in one line, in order, with its amount and its worst trip, and no other
+  hour is. Hours share a line exactly when they should, and the heading counts them. Every machine
+  that may run is running in those hours.
+- Trip cover's cost is the chosen schedule's fuel, less the least that a schedule could burn if no
+  load were essential. It's never negative.
+- The exit code is 0 only if the report was written, every hour is covered and nothing is at risk.
+  It's 1 only if it was written and some hour is short, and 4 only if it was written, no hour is
+  short and some hour is at risk. It's 3 only if writing failed. It's 2 only if a file couldn't be
   read or parsed, or the station was refused as above, and then no schedule is printed. This leaves
   out `--help`, a wrong command line and a missing main.foreign.
 
@@ -117,4 +185,5 @@ negative.
 The tests compare the command's report and exit code with a separate model, src/model.tests, which
 has its own old switching and reads curves that bend. It tries every schedule of six hours, and
 searches forward for forecasts of up to a week. Another model checks which of all the schedules of
-four hours are valid, and a script checks the rules against the printed schedule for a year.
+four hours are valid, and a script checks the rules against the printed schedule for a year. Each of
+those runs with and without an essential load.

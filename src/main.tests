@@ -7,6 +7,9 @@ import ./model {
 
 const example_station: [u8] = embed "../example/station.json"
 const example_forecast: [u8] = embed "../example/forecast.csv"
+const trip_station: [u8] = embed "../example/trip_station.json"
+const trip_forecast: [u8] = embed "../example/trip_forecast.csv"
+const readme: [u8] = embed "../README.md"
 const header = "time,load_kw,heat_kw\n"
 const essential_header = "time,load_kw,heat_kw,essential_kw\n"
 
@@ -27,6 +30,16 @@ test "the example is covered, on less fuel than the old module burns" with scena
     expect result.exit_code == 0 and result.stderr == ""
     expect result.stdout.lines().count(line => line.starts_with("2027-")) == 72
     expect result.stdout.contains("This schedule burns 18.97 L less.")
+  })
+}
+
+test "README.md's example of trip cover runs as shown" with scenarios {
+  with_example(() => {
+    write_file("station.json", trip_station)
+    write_file("forecast.csv", trip_forecast)
+    result = schedule()
+    expect result.exit_code == 4
+    expect readme.contains("example/trip_forecast.csv\n\n```\n{result.stdout}```\n")
   })
 }
 
