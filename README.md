@@ -158,9 +158,9 @@ These hold for every station and forecast that have been read, if the command fi
   other hour is. It says that every hour is covered only if that's so.
 - Whichever machine trips, in whichever hour, the others hold the essential load or that hour is
   listed with at least the amount that's lost. It says that the load survives only if that's so.
-- Each hour that's at risk is in one line, in order, with its amount and its worst trip, and no other
-  hour is. Hours share a line exactly when they should, and the heading counts them. Every machine
-  that may run is running in those hours.
+- Each hour that's at risk is in one line, in order, with its amount and its worst trip, and no
+  other hour is. Consecutive hours share a line exactly when both are the same, and the heading
+  counts the hours. Every machine that may run is running in them.
 - Trip cover's cost is the chosen schedule's fuel, less the least that a schedule could burn if no
   load were essential. It's never negative.
 - The exit code is 0 only if the report was written, every hour is covered and nothing is at risk.
