@@ -1,7 +1,11 @@
 # Notes
 
 ## Open questions
-None.
+- Should a shortfall, or essential load at risk, be on the `--switches` sheet itself? The ticket
+  says that the sheet has nothing more, but rules 1 and 9 say that I'm told the amounts, which an
+  exit code can't do. So the sheet is just as the ticket has it, and the report's SHORTFALL and
+  AT RISK lists follow it on standard error, when there are any. They show on the terminal, but not
+  on a sheet that's sent to a file or a printer.
 
 ## Rules that must always hold
 1. In every hour the running generators cover the load plus the reserve, or I'm told by how much
@@ -20,6 +24,9 @@ None.
     save.
 11. Trip cover never adds to a shortfall, and its printed cost is exactly the extra fuel that it
     takes.
+12. If I do what the `--switches` sheet says, I run exactly the schedule that the report would
+    print.
+13. Going down the sheet, I never meet a stop before a start of the same hour.
 
 ## Other rules
 - On a tie, the old schedule is kept. The search is exact, so a valid old one never burns less.
@@ -55,6 +62,9 @@ None.
   count as one if they differ only in case, in spaces at either end, in how an accent was typed or
   in having one control character for another. Other look-alikes, such as a no-break space for a
   space, count as two.
-- Extra columns in the forecast are ignored, and so is a misspelled `essential_kw`. The station's
+- A forecast heading that begins with `essential`, in any case, but isn't `essential_kw` is refused,
+  and the first such is quoted. Spaces and tabs around `essential_kw` don't count. With any other
+  blank there, such as a no-break space, its figures wouldn't be read, so it's refused too.
+- Other extra columns in the forecast are ignored, even one such as `esential_kw`. The station's
   figure then holds in every hour.
 - `null` is refused for `essential_kw` and `trip_kw`, as it is for any other power figure.
