@@ -1,5 +1,6 @@
 // The forecast of electrical load and heat demand, which is a CSV file with a row for each hour.
 import csv
+import unicode
 import ./units { ClockHour, Power }
 
 pub data Demand { time: ClockHour, load_kw: Power, heat_kw: Power, essential_kw: Power? = none }
@@ -14,18 +15,40 @@ pub fn Demand.essential_load(self, usual: Power) -> Power {
 pub type Forecast = List<Demand>
   where it.size > 0 and every row, demand in it { demand.time.hours_after(it[0].time) == row }
 
-pub type BadForecast = empty | out_of_step(time: ClockHour, previous: ClockHour)
+pub type BadForecast =
+  | empty
+  | out_of_step(time: ClockHour, previous: ClockHour)
+  | misspelled(heading: Text)
 
 pub BadForecast is Shown {
   fn text(self) -> Text {
     match self {
       :empty => "the forecast has no hours"
       :out_of_step(time, previous) => "{time} isn't the hour after {previous}"
+      :misspelled(heading) => "the heading \"{heading}\" looks like a misspelled essential_kw"
     }
   }
 }
 
+// This is all that `trim_cells` drops. With any other blank around it, even `essential_kw` would be
+// ignored as an extra column.
+const cell_padding = ascii_set(" \t")
+
+fn is_misspelled(heading: Str) -> Bool {
+  unicode.name_key(heading).starts_with("essential")
+    and heading.trim_chars(cell_padding) != "essential_kw"
+}
+
+fn check_headings(text: Str) {
+  var reader = csv.reader(text, ',')
+  if reader.next() and reader.row.first_where(is_misspelled) is some(heading) {
+    fail BadForecast.misspelled(heading.trim())
+  }
+}
+
 pub fn parse(text: Str) -> Forecast {
+  check_headings(text)
+
   options = csv.RecordOptions { allow_missing: ["essential_kw"], trim_cells: true }
   hours = csv.decode<Demand>(text, ',', options)
   if hours.is_empty() { fail BadForecast.empty }

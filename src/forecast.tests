@@ -46,3 +46,44 @@ test "a bad essential figure is refused, with its column" {
 
   panic("it was accepted")
 }
+
+fn one_hour_under(heading: Str) -> Text {
+  "time,load_kw,heat_kw,{heading}\n2027-06-21 18:00,70,1,50\n"
+}
+
+test "a heading that begins with essential, but isn't essential_kw, is refused" {
+  heading = each("essential", "Essential kW", "ESSENTIAL_KW", "essential_kW", "essential_kw2")
+  padding = each("", " ", " \t")
+  opening = each("", "\u{feff}", "\r\n")
+  expect parse(
+    opening + one_hour_under("{padding}{heading}{padding}")
+  ) fails BadForecast.misspelled(heading)
+}
+
+test "a misspelled heading is found wherever it is, and whatever else is wrong" {
+  text = each(
+    "\u{feff}Essentials,time,load_kw,heat_kw\n50,2027-06-21 18:00,70,1\n",
+    "time,load_kw,heat_kw,essential_kw,Essentials\n2027-06-21 18:00,70,1,50,50\n",
+    "time,load_kw,heat_kw,\"Essentials\"\n2027-06-21 18:00,70,1,50\n",
+    "time,load_kw,heat_kw,Essentials,Essentials\n2027-06-21 18:00,70,1,50,50\n",
+    "time,load_kw,heat_kw,Essentials",
+  )
+  expect parse(text) fails BadForecast.misspelled("Essentials")
+}
+
+test "no blank around essential_kw loses its figures silently" {
+  blank = each("", " ", "\t", "\n", "\r", "\u{b}", "\u{c}", "\u{a0}", "\u{3000}")
+  text = one_hour_under(each("\"{blank}essential_kw\"", "\"essential_kw{blank}\""))
+  if blank is "" | " " | "\t" {
+    expect parse(text)[0].essential_kw == 50
+  } else {
+    expect parse(text) fails BadForecast.misspelled(_)
+  }
+}
+
+test "other extra columns are ignored" {
+  heading = each("nonessential_kw", "non essential", "essentia", "wind", "")
+  expect parse(one_hour_under(heading))[0].essential_kw is none
+}
+
+expect parse("time,load_kw,heat_kw,note\n2027-06-21 18:00,70,1,essential work\n").size == 1

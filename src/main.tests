@@ -538,6 +538,14 @@ test "a negative essential figure is refused, with its column" with scenarios {
   })
 }
 
+test "a misspelled essential_kw heading is refused, and quoted" with scenarios {
+  expect_result(
+    station_with(gentoo: running_for(20)),
+    "time,load_kw,heat_kw,Essential kW\n2027-06-22 09:00,81,60,50\n",
+    refused(`forecast.csv: the heading "Essential kW" looks like a misspelled essential_kw`),
+  )
+}
+
 // The rest of this file gives the command drawn worlds. It reads the schedule off the printed
 // words, as the technician would, has the model judge it, and expects the report that the model
 // would give.
