@@ -1,5 +1,5 @@
 // The text that the technician reads: the hourly schedule, both fuel totals, any shortfall and
-// the trip cover.
+// the trip cover, or else just the sheet of starts and stops.
 import printf
 import unicode
 import ./forecast { Forecast }
@@ -289,4 +289,59 @@ fn Report.trip_section(self, risks: [Risk]) -> Text {
   unprotected = @plan.unprotected else return ""
   cost = @plan.chosen.usage.total() - unprotected.usage.total()
   "\nTrip cover costs {cost} L.\n" + @risk_lines(risks)
+}
+
+// A start or a stop, at the beginning of its hour.
+pub data Switch { hour: Size, machine: Machine, is_start: Bool }
+
+// The starts come first, so that no machine is taken off before its relief is on.
+fn Report.switches_in(self, hour: Size) -> List<Switch> {
+  proved require is_consistent(self) and hour < @forecast.size
+
+  before = @rules.lineup_before(@plan.chosen.lineups, hour)
+  after = @plan.chosen.lineups[hour]
+  var starts = List<Switch>(), stops = List<Switch>()
+  for machine in 0..machine_count {
+    match (has(before, machine), has(after, machine)) {
+      (false, true) => starts.push(Switch { hour, machine, is_start: true })
+      (true, false) => stops.push(Switch { hour, machine, is_start: false })
+      (true, true) | (false, false) => {}
+    }
+  }
+
+  starts + stops
+}
+
+fn Report.switches(self) -> List<Switch> {
+  proved require is_consistent(self)
+
+  var switches = List<Switch>()
+  for hour in 0..@forecast.size { switches.append(@switches_in(hour)) }
+  switches
+}
+
+fn Report.switch_line(self, switch: Switch) -> Text {
+  proved require is_consistent(self) and switch.hour < @forecast.size
+
+  word = @word(switch.machine, switch.hour)
+  "{@forecast[switch.hour].time}  {word} {@name(switch.machine)}\n"
+}
+
+fn Report.switch_lines(self, switches: [Switch]) -> Text {
+  proved require is_consistent(self) and every switch in switches { switch.hour < @forecast.size }
+
+  if switches.is_empty() { return "No starts or stops.\n" }
+
+  var lines = ""
+  for switch in switches { lines.add(@switch_line(switch)) }
+  lines
+}
+
+// What `--switches` prints in place of the report.
+pub fn Report.sheet(self) -> Text {
+  proved require is_consistent(self)
+
+  "Switching for {@forecast.size.with_noun("hour", "hours")} from {@forecast[0].time}\n"
+    + "Already running: {@names_in(@rules.initial_lineup())}\n\n"
+    + @switch_lines(@switches())
 }
