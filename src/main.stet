@@ -1,11 +1,12 @@
-// generators STATION FORECAST
+// generators [--switches] STATION FORECAST
 //
-// Prints an hourly schedule for the generators, and its fuel beside the old module's. Exits with 1
-// if an hour is short, with 2 for bad input, with 3 if output was lost, and with 4 if no hour is
-// short but some essential load is at risk.
+// Prints an hourly schedule for the generators, and its fuel beside the old module's, or with
+// --switches just its starts and stops. Exits with 1 if an hour is short, with 2 for bad input,
+// with 3 if output was lost, and with 4 if no hour is short but some essential load is at risk.
 import cli
 import io
 import system
+import unix { Stderr }
 import ./forecast { Forecast }
 import ./fuel { FuelTable, is_table_of }
 import ./old_module { Plant }
@@ -21,6 +22,9 @@ import ./wording { has_essential_load, is_consistent, is_covered, is_protected }
 data Options {
   station: cli.File,   // a JSON file of the generators, the boiler and the reserve
   forecast: cli.File,  // a CSV file with the columns time, load_kw, heat_kw and maybe essential_kw
+  // print a short sheet of the starts and stops in place of the report, and list any shortfall or
+  // load at risk on standard error
+  switches: Bool,
 }
 
 Options is cli.Cli { station as "STATION", forecast as "FORECAST" }
@@ -74,6 +78,16 @@ table Supply | exit_code: u8 {
   at_risk    | 4
 }
 
+fn output_lost(reason: Str) -> Failure {
+  Failure { exit_code: 3, message: "the output is incomplete: {reason}" }
+}
+
+fn warn(warnings: Str) {
+  if not warnings.is_empty() and Stderr.write(warnings) is :failed(_) {
+    fail output_lost("the warnings couldn't be written")
+  }
+}
+
 fn run(options: Options) -> Supply {
   station = read_station(options.station)
   forecast = read_forecast(options.forecast)
@@ -83,9 +97,9 @@ fn run(options: Options) -> Supply {
   plan = Plan.of(rules, table, old_schedule(Plant.of(station), rules, forecast))
   report = Report { station, forecast, rules, table, plan }
   prove rules.has_essential_load() == has_essential_load(report)
-  io.write_stdout(report.text()) catch e {
-    fail Failure { exit_code: 3, message: "the output is incomplete: {e}" }
-  }
+  output = if options.switches { report.sheet() } else { report.text() }
+  io.write_stdout(output) catch e { fail output_lost("{e}") }
+  if options.switches { warn(report.warnings()) }
 
   if not report.shortfalls().is_empty() { return :short }
   if report.risks().is_empty() { :safe } else { :at_risk }

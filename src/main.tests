@@ -20,6 +20,8 @@ fn with_example(scene: fn()) {
 
 fn schedule() -> CommandResult { run_command("station.json forecast.csv") }
 
+fn sheet() -> CommandResult { run_command("--switches station.json forecast.csv") }
+
 fn refused(message: Str) -> CommandResult {
   CommandResult { exit_code: 2, stderr: "generators: {message}\n" }
 }
@@ -63,8 +65,9 @@ test "load at risk gives the exit code 4, unless an hour is short" with scenario
 }
 
 test "a reader that goes away is reported, and the exit code is 3" with scenarios {
+  option = each("", " --switches")
   with_example(() => {
-    process = start_command("station.json forecast.csv")
+    process = start_command("station.json forecast.csv{option}")
     process.close_output()
     expect process.wait_for_exit(1m) == 3
   })
@@ -131,10 +134,10 @@ fn job(from: Str, until: Str) -> Text {
   ", \"maintenance\": [\{\"from\": \"2027-06-22 {from}\", \"until\": \"2027-06-22 {until}\"}]"
 }
 
-fn forecast_from(first_hour: Int, loads: [Int]) -> Text {
+fn forecast_from(first_hour: Int, loads: [Int], heat: Int = 60) -> Text {
   var text = "{header}"
   for row, load in loads {
-    text.add("2027-06-22 {(first_hour + row).zero_pad(2)}:00,{load},60\n")
+    text.add("2027-06-22 {(first_hour + row).zero_pad(2)}:00,{load},{heat}\n")
   }
 
   text
@@ -544,6 +547,72 @@ test "a misspelled essential_kw heading is refused, and quoted" with scenarios {
     "time,load_kw,heat_kw,Essential kW\n2027-06-22 09:00,81,60,50\n",
     refused(`forecast.csv: the heading "Essential kW" looks like a misspelled essential_kw`),
   )
+}
+
+fn expect_sheet(station_file: Str, forecast_file: Str, expected: CommandResult) {
+  with_example(() => {
+    write_file("station.json", station_file)
+    write_file("forecast.csv", forecast_file)
+    expect sheet() == expected
+    expect run_command("station.json forecast.csv --switches") == expected
+  })
+}
+
+test "the sheet has a relief's start before the stop for maintenance" with scenarios {
+  station = station_with(gentoo: running_for(17) + job("09:00", "15:00"))
+  forecast = forecast_from(7, [85, 82, 81, 86, 98, 106], heat: 80)
+  stdout = """
+    Switching for 6 hours from 2027-06-22 07:00
+    Already running: Gentoo
+
+    2027-06-22 09:00  START Emperor
+    2027-06-22 09:00  STOP/maint Gentoo
+
+    """
+  expect_sheet(station, forecast, CommandResult { exit_code: 0, stdout })
+}
+
+test "a shortfall and load at risk stay off the sheet, and are told on standard error"
+    with scenarios {
+  short = """
+
+    SHORTFALL in 1 hour, even with every machine running that may:
+    2027-06-22 09:00  15.0 kW short, 5.0 kW of it load that must be shed
+
+    """
+  at_risk = """
+
+    AT RISK in 1 hour, even with every machine running that may:
+    2027-06-22 09:00 for 1 hour  10.0 kW lost if Emperor trips
+
+    """
+  (load, essential, exit_code, stderr): (Int, Str, u8, Text) = each(
+    (300, "160", 0, ""),
+    (325, "", 1, short),
+    (325, "160", 1, short),
+    (300, "170", 4, at_risk),
+    (325, "170", 1, short + at_risk),
+  )
+  stdout = """
+    Switching for 1 hour from 2027-06-22 09:00
+    Already running: Adelie+Gentoo
+
+    2027-06-22 09:00  START Emperor
+
+    """
+  expect_sheet(
+    station_with(adelie: running_for(9), gentoo: running_for(9)),
+    essential_forecast_from(9, [(load, essential)]),
+    CommandResult { exit_code, stdout, stderr },
+  )
+}
+
+test "--help explains --switches" with scenarios {
+  with_example(() => {
+    result = run_command("--help")
+    expect result.exit_code == 0
+    expect result.stdout.contains("--switches") and result.stdout.contains("starts and stops")
+  })
 }
 
 // The rest of this file gives the command drawn worlds. It reads the schedule off the printed

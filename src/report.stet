@@ -345,3 +345,16 @@ pub fn Report.sheet(self) -> Text {
     + "Already running: {@names_in(@rules.initial_lineup())}\n\n"
     + @switch_lines(@switches())
 }
+
+// The report's lists of what's short and what's at risk, each after a blank line. The sheet has no
+// room for them, but they have to be told. It's empty if there's nothing to list.
+pub fn Report.warnings(self) -> Text {
+  proved require is_consistent(self)
+
+  shortfalls = @shortfalls()
+  risks = @risks()
+  var lists = ""
+  if not shortfalls.is_empty() { lists.add("\n" + @shortfall_lines(shortfalls)) }
+  if not risks.is_empty() { lists.add("\n" + @risk_lines(risks)) }
+  lists
+}

@@ -17,3 +17,14 @@ code=0
 "$PROGRAM" station.json forecast.csv > out || code=$?
 test "$code" = 1
 grep -qF '50.0 kW' out
+
+# The sheet leaves the shortfall to standard error, so losing that is losing output.
+code=0
+"$PROGRAM" --switches station.json forecast.csv > out 2> warnings || code=$?
+test "$code" = 1
+grep -qF '50.0 kW' warnings
+if [ -w /dev/full ]; then
+  code=0
+  "$PROGRAM" --switches station.json forecast.csv > out 2> /dev/full || code=$?
+  test "$code" = 3
+fi
