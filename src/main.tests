@@ -572,6 +572,108 @@ test "the sheet has a relief's start before the stop for maintenance" with scena
   expect_sheet(station, forecast, CommandResult { exit_code: 0, stdout })
 }
 
+test "the sheet goes on past midnight, and a machine may start twice" with scenarios {
+  station = station_with(gentoo: running_for(2))
+  forecast = """
+    time,load_kw,heat_kw
+    2027-06-21 21:00,110,40
+    2027-06-21 22:00,89,40
+    2027-06-21 23:00,73,40
+    2027-06-22 00:00,63,40
+    2027-06-22 01:00,45,40
+    2027-06-22 02:00,40,40
+    2027-06-22 03:00,38,40
+
+    """
+  stdout = """
+    Switching for 7 hours from 2027-06-21 21:00
+    Already running: Gentoo
+
+    2027-06-21 21:00  START Adelie
+    2027-06-22 00:00  STOP Adelie
+    2027-06-22 01:00  START Adelie
+    2027-06-22 01:00  STOP Gentoo
+
+    """
+  expect_sheet(station, forecast, CommandResult { exit_code: 0, stdout })
+}
+
+test "a sheet for one hour has no starts or stops" with scenarios {
+  station = station_with(adelie: running_for(5), gentoo: running_for(30))
+  forecast = "{header}2027-06-21 18:00,120,60\n"
+  stdout = """
+    Switching for 1 hour from 2027-06-21 18:00
+    Already running: Adelie+Gentoo
+
+    No starts or stops.
+
+    """
+  expect_sheet(station, forecast, CommandResult { exit_code: 0, stdout })
+}
+
+test "the sheet has trip cover's starts, with nothing running before" with scenarios {
+  station = station_with(essential_kw: 35)
+  forecast = essential_forecast_from(1, [(46, ""), (44, ""), (52, ""), (70, "0"), (72, "0")])
+  stdout = """
+    Switching for 5 hours from 2027-06-22 01:00
+    Already running: -
+
+    2027-06-22 01:00  START Adelie
+    2027-06-22 01:00  START Gentoo
+    2027-06-22 04:00  STOP Adelie
+
+    """
+  expect_sheet(station, forecast, CommandResult { exit_code: 0, stdout })
+}
+
+test "the sheet has both kinds of stop in its first hour, after the start" with scenarios {
+  station = station_with(adelie: running_for(9), gentoo: running_for(9) + job("06:00", "15:00"))
+  forecast = forecast_from(9, [120, 125, 130], heat: 80)
+  stdout = """
+    Switching for 3 hours from 2027-06-22 09:00
+    Already running: Adelie+Gentoo
+
+    2027-06-22 09:00  START Emperor
+    2027-06-22 09:00  STOP Adelie
+    2027-06-22 09:00  STOP/maint Gentoo
+
+    """
+  expect_sheet(station, forecast, CommandResult { exit_code: 0, stdout })
+}
+
+test "a heading with essential inside it is still ignored" with scenarios {
+  station = station_with(gentoo: running_for(20))
+  forecast =
+    "time,load_kw,heat_kw,nonessential_kw\n2027-06-22 09:00,81,60,50\n2027-06-22 10:00,80,60,50\n"
+  stdout = """
+    Switching for 2 hours from 2027-06-22 09:00
+    Already running: Gentoo
+
+    No starts or stops.
+
+    """
+  expect_sheet(station, forecast, CommandResult { exit_code: 0, stdout })
+}
+
+test "a station that's refused gets no sheet" with scenarios {
+  expect_sheet(
+    station_with(gentoo: running_for(1) + job("09:00", "15:00")),
+    forecast_from(8, [80, 80]),
+    refused(
+      "station.json: Gentoo is running, and its maintenance begins before its minimum time is up"
+        + ". Move the maintenance, or raise its running_for_hours to cut only this run short"
+    ),
+  )
+}
+
+test "a misspelled essential_kw heading gets no sheet" with scenarios {
+  expect_sheet(
+    station_with(gentoo: running_for(20)),
+    "time,load_kw,heat_kw, ESSENTIAL_KW \n2027-06-22 09:00,81,60,50\n",
+    refused(`forecast.csv: the heading "ESSENTIAL_KW" looks like a misspelled essential_kw`),
+  )
+}
+
 test "a shortfall and load at risk stay off the sheet, and are told on standard error"
     with scenarios {
   short = """
