@@ -719,7 +719,7 @@ test "--help explains --switches" with scenarios {
 
 // The rest of this file gives the command drawn worlds. It reads the schedule off the printed
 // words, as the technician would, has the model judge it, and expects the report that the model
-// would give.
+// would give. The sheet is then copied out of that report, as the technician used to do.
 
 fn read_schedule(world: World, stdout: Str) -> List<Int> {
   stdout.lines()[1..world.hours.size + 1].map(line => {
@@ -821,6 +821,39 @@ fn World.risk_lines(self, chosen: [Int]) -> List<Text> {
   lines
 }
 
+// Each of the report's rows gives its starts, and then its stops.
+fn World.sheet_from(self, report: Str) -> Text {
+  var lines = List<Text>()
+  for hour, row in report.lines()[1..@hours.size + 1] {
+    words = row.words().list()[3..6]
+    for deed in ["START", "STOP"] {
+      for number, word in words {
+        if word.starts_with(deed) { lines.push("{time_text(hour)}  {word} {names[number]}") }
+      }
+    }
+  }
+
+  running = [0, 1, 2].filter(number => is_on(@first_set(), number)).map(number => names[number])
+  """
+    Switching for {@hours.size.with_noun("hour")} from {time_text(0)}
+    Already running: {if running.is_empty() { "-" } else { running.join("+") }}
+
+    {if lines.is_empty() { "No starts or stops." } else { lines.join("\n") }}
+
+    """
+}
+
+// Each list runs from its heading to the next blank line, or to the end.
+fn warnings_from(report: Str) -> Text {
+  var warnings = ""
+  for heading in ["\nSHORTFALL in ", "\nAT RISK in "] {
+    (_, some(rest)) = report.cut_text(heading) else continue
+    warnings.add("{heading}{rest.cut_text("\n\n").0.trim_end()}\n")
+  }
+
+  warnings
+}
+
 type Outcome =
   | refused
   | old_kept
@@ -842,6 +875,7 @@ fn expect_right_report(world: World, tries_all: Bool) -> List<Outcome> {
   best = world.best_score(tries_all) else {
     expect result.exit_code == 2 and result.stdout == ""
     expect result.stderr.contains("its maintenance begins before its minimum time is up")
+    expect sheet() == result
     return [:refused]
   }
 
@@ -903,6 +937,12 @@ fn expect_right_report(world: World, tries_all: Bool) -> List<Outcome> {
   // The padding, and the reason that an old schedule is invalid, are left to report.tests.
   printed = result.stdout.lines().map(line => line.cut_text(": at ").0.words().list().join(" "))
   expect printed == expected
+
+  expect sheet() == CommandResult {
+    exit_code,
+    stdout: world.sheet_from(result.stdout),
+    stderr: warnings_from(result.stdout),
+  }
 
   if result.stdout.contains("STOP/maint") { outcomes.push(:stop_for_job) }
   outcomes

@@ -1,6 +1,6 @@
 #!/usr/bin/env python3
 """Runs the built program on a year's forecast with day-long minimum times, and checks the rules
-against what it prints. Then it does so again with an essential load."""
+against what it prints. Then it does so again with an essential load, and checks the sheet too."""
 import json
 import os
 import random
@@ -113,3 +113,14 @@ for (lost, worst), stretch in groupby(range(HOURS), key=losses.__getitem__):
     if lost:
         expected.append(f"{clock(hours[0])} for {length}  {lost}.0 kW lost if {worst} trips")
 assert trips.splitlines() == expected
+
+sheet = subprocess.run([*command, "--switches"], capture_output=True, text=True, timeout=120)
+assert sheet.returncode == 1, sheet.stderr
+assert sheet.stderr == "\n" + covered_shortfalls + "\n\n" + trips.split("\n", 1)[1]
+
+expected = [f"Switching for 8,760 hours from {clock(0)}", "Already running: -", ""]
+for hour, line in enumerate(hourly.splitlines()[1:]):
+    words = list(zip(line.split()[3:6], RATINGS))
+    expected += [f"{clock(hour)}  {word} {name}" for word, name in words if word == "START"]
+    expected += [f"{clock(hour)}  {word} {name}" for word, name in words if word in STOPS]
+assert sheet.stdout.splitlines() == expected
