@@ -105,12 +105,22 @@ fn run(options: Options) -> Supply {
   if report.risks().is_empty() { :safe } else { :at_risk }
 }
 
-spec fn is_printed(supply: Supply) -> Bool {
-  io.write_stdout returned _ and last Report.text(printed) returned _ and match supply {
-    :safe => is_covered(printed) and is_protected(printed)
-    :short => not is_covered(printed)
-    :at_risk => is_covered(printed) and not is_protected(printed)
+spec fn wants_sheet() -> Bool {
+  last cli.read<Options>(_) returned options and options.switches
+}
+
+spec fn is_supply_of(report: Report, supply: Supply) -> Bool {
+  match supply {
+    :safe => is_covered(report) and is_protected(report)
+    :short => not is_covered(report)
+    :at_risk => is_covered(report) and not is_protected(report)
   }
+}
+
+spec fn is_printed(supply: Supply) -> Bool {
+  io.write_stdout returned _
+    and ((last Report.text(printed) returned _ and is_supply_of(printed, supply))
+      or (last Report.sheet(switched) returned _ and is_supply_of(switched, supply)))
 }
 
 fn main() -> u8 {
@@ -118,8 +128,20 @@ fn main() -> u8 {
   claim io.write_stdout.calls.size <= 1
   claim before io.write_stdout(_) { not is_input_bad() }
   claim before Report.text(report) { is_from_input(report) }
+  claim before Report.sheet(report) { is_from_input(report) }
+  claim before Report.warnings(report) { is_from_input(report) }
   claim before io.write_stdout(output) {
-    last Report.text(_) returned text and output == text.bytes
+    if wants_sheet() {
+      last Report.sheet(_) returned sheet and output == sheet.bytes
+    } else {
+      last Report.text(_) returned text and output == text.bytes
+    }
+  }
+
+  // The sheet doesn't say what's short or at risk, so its warnings have to be written too.
+  claim not wants_sheet() or result is not (1 | 4) or Stderr.write returned :done
+  claim before Stderr.write(output) {
+    wants_sheet() and last Report.warnings(_) returned warnings and output == warnings.bytes
   }
 
   // A command line that's wrong, or asks for help, gets its exit code from `cli.report`.
@@ -127,7 +149,7 @@ fn main() -> u8 {
     0 => is_printed(:safe)
     1 => is_printed(:short)
     2 => is_input_bad()
-    3 => io.write_stdout failed _
+    3 => io.write_stdout failed _ or Stderr.write returned :failed(_)
     4 => is_printed(:at_risk)
     else => false
   }

@@ -11,9 +11,10 @@ import ./station { Station }
 import ./station_rules { serviced_when_due }
 import ./units { Kw }
 import ./wording {
-  are_hourly_rows, are_risks, are_shortfalls, are_total_rows, cover_words, has_essential_load,
-  is_consistent, is_covered, is_protected, is_row_for, is_shortfall, is_word_for, protection_words,
-  risk_words, shortfall_words, trip_words,
+  are_hourly_rows, are_risks, are_shortfalls, are_switches, are_total_rows, cover_words,
+  has_essential_load, is_consistent, is_covered, is_protected, is_row_for, is_shortfall, is_switch,
+  is_word_for, names_words, protection_words, risk_words, sheet_words, shortfall_words,
+  switch_words, switching_words, trip_words, warning_words,
 }
 
 pub data Report {
@@ -115,6 +116,8 @@ table status(ran_before: Bool, runs: Bool, is_in_maintenance: Bool) -> Str {
 }
 
 fn Report.names_in(self, lineup: Lineup) -> Text {
+  claim result == names_words(self, has(lineup, 0), has(lineup, 1), has(lineup, 2))
+
   var names = List<Text>()
   for machine in 0..machine_count {
     if has(lineup, machine) { names.push(@name(machine)) }
@@ -297,6 +300,7 @@ pub data Switch { hour: Size, machine: Machine, is_start: Bool }
 // The starts come first, so that no machine is taken off before its relief is on.
 fn Report.switches_in(self, hour: Size) -> List<Switch> {
   proved require is_consistent(self) and hour < @forecast.size
+  claim are_switches(self, result, hour, hour + 1)
 
   before = @rules.lineup_before(@plan.chosen.lineups, hour)
   after = @plan.chosen.lineups[hour]
@@ -314,32 +318,46 @@ fn Report.switches_in(self, hour: Size) -> List<Switch> {
 
 fn Report.switches(self) -> List<Switch> {
   proved require is_consistent(self)
+  claim are_switches(self, result, 0, @forecast.size)
 
   var switches = List<Switch>()
-  for hour in 0..@forecast.size { switches.append(@switches_in(hour)) }
+  for hour in 0..@forecast.size {
+    invariant are_switches(self, switches, 0, hour)
+
+    switches.append(@switches_in(hour))
+  }
+
   switches
 }
 
 fn Report.switch_line(self, switch: Switch) -> Text {
-  proved require is_consistent(self) and switch.hour < @forecast.size
+  proved require is_consistent(self) and is_switch(self, switch)
+  claim result == switch_words(self, switch)
 
   word = @word(switch.machine, switch.hour)
   "{@forecast[switch.hour].time}  {word} {@name(switch.machine)}\n"
 }
 
 fn Report.switch_lines(self, switches: [Switch]) -> Text {
-  proved require is_consistent(self) and every switch in switches { switch.hour < @forecast.size }
+  proved require is_consistent(self) and every switch in switches { is_switch(self, switch) }
+  claim result == switching_words(self, switches)
 
   if switches.is_empty() { return "No starts or stops.\n" }
 
   var lines = ""
-  for switch in switches { lines.add(@switch_line(switch)) }
+  for index, switch in switches {
+    invariant lines == switches[..index].flat_map(done => switch_words(self, done))
+
+    lines.add(@switch_line(switch))
+  }
+
   lines
 }
 
 // What `--switches` prints in place of the report.
 pub fn Report.sheet(self) -> Text {
   proved require is_consistent(self)
+  claim result == sheet_words(self, @switches())
 
   "Switching for {@forecast.size.with_noun("hour", "hours")} from {@forecast[0].time}\n"
     + "Already running: {@names_in(@rules.initial_lineup())}\n\n"
@@ -350,6 +368,7 @@ pub fn Report.sheet(self) -> Text {
 // room for them, but they have to be told. It's empty if there's nothing to list.
 pub fn Report.warnings(self) -> Text {
   proved require is_consistent(self)
+  claim result == warning_words(self, @shortfalls(), @risks())
 
   shortfalls = @shortfalls()
   risks = @risks()

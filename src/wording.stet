@@ -3,7 +3,7 @@
 import printf
 import ./fuel { Usage, start_fuel }
 import ./lineup { Machine, machine_count }
-import ./report { Report, Risk, Shortfall }
+import ./report { Report, Risk, Shortfall, Switch }
 import ./rules { is_flat_out }
 import ./station_rules {
   are_rules_of, essential_in, held_in_a_trip, is_due, is_on, valid_harms_no_machine,
@@ -264,6 +264,91 @@ pub spec fn are_total_rows(report: Report, rows: [List<Text>]) -> Bool {
   rows.size == 3
     and shows_usage(rows[1], "This schedule", report.plan.chosen.usage)
     and shows_usage(rows[2], "Old module", report.plan.previous.usage)
+}
+
+spec fn is_switched(report: Report, machine: Machine, hour: Int) -> Bool {
+  is_running(report, machine, hour) != is_running(report, machine, hour - 1)
+}
+
+pub spec fn is_switch(report: Report, switch: Switch) -> Bool {
+  switch.hour < report.forecast.size
+    and is_switched(report, switch.machine, switch.hour)
+    and switch.is_start == is_running(report, switch.machine, switch.hour)
+}
+
+// By the hour, then starts before stops, and then in the station file's order.
+spec fn comes_before(earlier: Switch, later: Switch) -> Bool {
+  if earlier.hour != later.hour { return earlier.hour < later.hour }
+  if earlier.is_start != later.is_start { return earlier.is_start }
+  earlier.machine < later.machine
+}
+
+// Each start and stop in the hours `from..until` is listed once, in order, and nothing else is.
+pub spec fn are_switches(report: Report, switches: [Switch], from: Int, until: Int) -> Bool {
+  (every switch in switches { from <= switch.hour < until and is_switch(report, switch) })
+    and (every later in 0..switches.size {
+      every earlier in 0..later { comes_before(switches[earlier], switches[later]) }
+    })
+    and every hour in from..until {
+      every machine in 0..machine_count {
+        if is_switched(report, machine, hour) {
+          switches.any(switch => switch.hour == hour and switch.machine == machine)
+        }
+      }
+    }
+}
+
+spec fn switch_word(report: Report, switch: Switch) -> [u8] {
+  demand = report.forecast.get(switch.hour) else return []
+  if switch.is_start { return "START" }
+  is_serviced = is_due(report.station.generators[switch.machine], demand.time.number())
+  if is_serviced { "STOP/maint" } else { "STOP" }
+}
+
+pub spec fn switch_words(report: Report, switch: Switch) -> [u8] {
+  demand = report.forecast.get(switch.hour) else return []
+  "{demand.time}  " + switch_word(report, switch) + " " + name_of(report, switch.machine) + "\n"
+}
+
+pub spec fn switching_words(report: Report, switches: [Switch]) -> [u8] {
+  if switches.is_empty() { return "No starts or stops.\n" }
+  switches.flat_map(switch => switch_words(report, switch))
+}
+
+// The names of the machines that are on, joined by +, or a dash for none.
+pub spec fn names_words(report: Report, first: Bool, second: Bool, third: Bool) -> [u8] {
+  a = name_of(report, 0)
+  b = name_of(report, 1)
+  c = name_of(report, 2)
+  match (first, second, third) {
+    (false, false, false) => "-"
+    (true, false, false) => a
+    (false, true, false) => b
+    (false, false, true) => c
+    (true, true, false) => a + "+" + b
+    (true, false, true) => a + "+" + c
+    (false, true, true) => b + "+" + c
+    (true, true, true) => a + "+" + b + "+" + c
+  }
+}
+
+pub spec fn sheet_words(report: Report, switches: [Switch]) -> [u8] {
+  "Switching for "
+    + hours_words(report.forecast.size)
+    + " from {report.forecast[0].time}\nAlready running: "
+    + names_words(
+      report,
+      is_running(report, 0, -1),
+      is_running(report, 1, -1),
+      is_running(report, 2, -1),
+    )
+    + "\n\n"
+    + switching_words(report, switches)
+}
+
+pub spec fn warning_words(report: Report, shortfalls: [Shortfall], risks: [Risk]) -> [u8] {
+  short = if is_covered(report) { [] } else { "\n" + cover_words(report, shortfalls) }
+  if is_protected(report) { short } else { short + "\n" + protection_words(report, risks) }
 }
 
 // The rest of this file checks the words against the harm that they could do, for a technician who
