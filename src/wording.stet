@@ -406,3 +406,95 @@ pub proof fn nothing_idles_while_at_risk(report: Report, hour: Size) {
 
   runs_only_available(report.rules, report.plan.chosen.lineups, hour)
 }
+
+// A machine has a line in an hour exactly if the report's word is a START or a STOP of either kind,
+// and the line has that word.
+pub proof fn sheet_matches_the_report(
+  report: Report,
+  switches: [Switch],
+  machine: Machine,
+  hour: Size,
+  word: [u8],
+) {
+  require are_switches(report, switches, 0, report.forecast.size)
+  require is_word_for(report, machine, hour, word)
+  claim switches.any(switch => switch.hour == hour and switch.machine == machine)
+    == (word == "START" or word == "STOP" or word == "STOP/maint")
+  claim every switch in switches {
+    if switch.hour == hour and switch.machine == machine { switch_word(report, switch) == word }
+  }
+}
+
+// Whether a machine is on in an hour, after someone has gone down the sheet and done what each line
+// says, if its time has come.
+spec fn is_left_on_by(report: Report, switches: [Switch], machine: Machine, hour: Int) -> Bool {
+  switch =
+    switches.last() else return report.station.generators[machine].running_for_hours is not none
+  if switch.machine == machine and switch.hour <= hour {
+    return switch_word(report, switch) == "START"
+  }
+
+  is_left_on_by(report, switches[..switches.size - 1], machine, hour)
+}
+
+// Doing that runs exactly the schedule that the report would print.
+pub proof fn obeying_the_sheet_runs_the_schedule(
+  report: Report,
+  switches: [Switch],
+  machine: Machine,
+  hour: Size,
+) {
+  require are_switches(report, switches, 0, report.forecast.size), hour < report.forecast.size
+  claim is_left_on_by(report, switches, machine, hour) == is_running(report, machine, hour)
+
+  obeying_the_first_lines(report, switches, switches.size, machine, hour)
+}
+
+// The same for the first `count` lines, if no later one is for that machine by that hour.
+proof fn obeying_the_first_lines(
+  report: Report,
+  switches: [Switch],
+  count: Int,
+  machine: Machine,
+  hour: Size,
+) {
+  require are_switches(report, switches, 0, report.forecast.size), hour < report.forecast.size
+  require 0 <= count <= switches.size
+  require every index in count..switches.size {
+    switches[index].machine != machine or switches[index].hour > hour
+  }
+
+  decreases count
+
+  claim is_left_on_by(report, switches[..count], machine, hour) == is_running(report, machine, hour)
+
+  if count == 0 {
+    stays_unless_switched(report, machine, -1, hour)
+  } else if switches[count - 1].machine == machine and switches[count - 1].hour <= hour {
+    stays_unless_switched(report, machine, switches[count - 1].hour, hour)
+  } else {
+    obeying_the_first_lines(report, switches, count - 1, machine, hour)
+  }
+}
+
+proof fn stays_unless_switched(report: Report, machine: Machine, from: Int, to: Int) {
+  require from <= to, every hour in from + 1..to + 1 { not is_switched(report, machine, hour) }
+  decreases to - from
+
+  claim is_running(report, machine, to) == is_running(report, machine, from)
+
+  if from < to { stays_unless_switched(report, machine, from, to - 1) }
+}
+
+// Whatever is above a START on the sheet is from an earlier hour, or is a START too.
+pub proof fn no_stop_comes_before_its_relief(
+  report: Report,
+  switches: [Switch],
+  above: Size,
+  below: Size,
+) {
+  require are_switches(report, switches, 0, report.forecast.size), above < below < switches.size
+  require switch_word(report, switches[below]) == "START"
+  claim switches[above].hour < switches[below].hour
+    or switch_word(report, switches[above]) == "START"
+}
