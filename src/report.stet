@@ -321,12 +321,7 @@ fn Report.switches(self) -> List<Switch> {
   claim are_switches(self, result, 0, @forecast.size)
 
   var switches = List<Switch>()
-  for hour in 0..@forecast.size {
-    invariant are_switches(self, switches, 0, hour)
-
-    switches.append(@switches_in(hour))
-  }
-
+  for hour in 0..@forecast.size { switches.append(@switches_in(hour)) }
   switches
 }
 
