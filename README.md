@@ -122,6 +122,38 @@ is replaced by `The essential load survives a trip in every hour.`
 The exit code here is 4. A shortfall still gives 1, with both lists printed. If no hour has an
 essential load above 0, the two columns and the last section are left out.
 
+## The switching sheet
+
+With `--switches`, before or after the files, it prints a short sheet to pin beside the switchboard,
+in place of the report. The schedule, the refusals and the exit codes are the same.
+
+    tmp/main --switches example/trip_station.json example/trip_forecast.csv
+
+```
+Switching for 6 hours from 2027-06-22 07:00
+Already running: Gentoo
+
+2027-06-22 08:00  START Adelie
+2027-06-22 09:00  START Emperor
+2027-06-22 09:00  STOP/maint Gentoo
+2027-06-22 12:00  STOP Adelie
+```
+
+The second line names the machines that are running when the forecast begins, joined by `+`, or has
+`-` for none. Then there's a line for each START, STOP and `STOP/maint` that the report would have,
+in time order, or else `No starts or stops.` Within an hour the starts come first, so that no
+machine is taken off before its relief is on. The starts are in the station file's order, and so are
+the stops.
+
+**The sheet doesn't show a shortfall, or load at risk.** If there's either, the report's list of it
+follows on standard error, so you see it even when the sheet goes to a file or a printer. To have it
+on the same page, end the command with `> sheet.txt 2>&1`. Here it's:
+
+```
+AT RISK in 2 hours, even with every machine running that may:
+2027-06-22 09:00 for 2 hours  14.0 kW lost if Emperor trips
+```
+
 ## What's proved
 
 A schedule is *valid* if no machine runs during its maintenance, stops before its minimum time or
@@ -165,16 +197,28 @@ These hold for every station and forecast that have been read, if the command fi
   counts the hours. Every machine that may run is running in them.
 - Trip cover's cost is the chosen schedule's fuel, less the least that a schedule could burn if no
   load were essential. It's never negative.
-- The exit code is 0 only if the report was written, every hour is covered and nothing is at risk.
-  It's 1 only if it was written and some hour is short, and 4 only if it was written, no hour is
-  short and some hour is at risk. It's 3 only if writing failed. It's 2 only if a file couldn't be
-  read or parsed, or the station was refused as above, and then no schedule is printed. This leaves
-  out `--help`, a wrong command line and a missing main.foreign.
+
+**The sheet**
+- It has a line for each START, STOP and `STOP/maint` that the report would have, once, with the
+  same time, word and name, and no other. They're in the order that's given above.
+- Doing what it says runs exactly the chosen schedule, which is the one that the report would print.
+- No stop comes before a start of the same hour.
+- Its first two lines have the forecast's length and first hour, and the machines already running.
+- If an hour is short or at risk, the report's list of those hours goes to standard error.
+
+**The exit code**
+- It's 0 only if the report or the sheet was written, every hour is covered and nothing is at risk.
+  It's 1 only if that was written and some hour is short, and 4 only if that was written, no hour is
+  short and some hour is at risk. With `--switches`, 1 and 4 also mean that the lists were written.
+  It's 3 only if writing failed. It's 2 only if a file couldn't be read or parsed, or the station
+  was refused as above, and then no schedule is printed. This leaves out `--help`, a wrong command
+  line and a missing main.foreign.
 
 ## Where the proofs stop
 
 These are only tested:
-- Reading and parsing the two files, the command line, and the error messages.
+- Reading and parsing the two files, refusing a misspelled heading, the command line, and the error
+  messages.
 - The C code and its glue. The proofs take its figures for fuel and heat as they come.
 - Laying the cells out in columns, which a library does, and the headings other than the machines'.
 - The hourly table's "Old module" column, and the sentence that compares the two schedules.
@@ -188,4 +232,5 @@ The tests compare the command's report and exit code with a separate model, src/
 has its own old switching and reads curves that bend. It tries every schedule of six hours, and
 searches forward for forecasts of up to a week. Another model checks which of all the schedules of
 four hours are valid, and a script checks the rules against the printed schedule for a year. Each of
-those runs with and without an essential load.
+those runs with and without an essential load. The sheet is compared with the report's rows for each
+of the first model's cases, and for the year with an essential load.

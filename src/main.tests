@@ -45,6 +45,17 @@ test "README.md's example of trip cover runs as shown" with scenarios {
   })
 }
 
+test "README.md's example of the sheet runs as shown" with scenarios {
+  with_example(() => {
+    write_file("station.json", trip_station)
+    write_file("forecast.csv", trip_forecast)
+    result = sheet()
+    expect result.exit_code == 4
+    expect readme.contains("example/trip_forecast.csv\n\n```\n{result.stdout}```\n")
+    expect readme.contains("Here it's:\n\n```{result.stderr}```\n")
+  })
+}
+
 test "a shortfall is reported, and the exit code is 1" with scenarios {
   with_example(() => {
     write_file("forecast.csv", "{header}2027-06-21 18:00,310.1,0\n")
