@@ -156,33 +156,38 @@ AT RISK in 2 hours, even with every machine running that may:
 
 ## What's proved
 
-A schedule is *valid* if no machine runs during its maintenance, stops before its minimum time or
-starts too near maintenance to finish it, each hour's load and reserve are covered as fully as any
-such schedule could cover them, and no such schedule has less essential load at risk in any hour.
-src/validity.stet says that exactly, src/station_rules.stet ties it to the station's figures and
-clock times, and src/wording.stet says what has to be printed.
+A schedule is *valid* if:
+- No machine runs during its maintenance, or stops before its minimum time. None starts so near its
+  maintenance that its minimum time wouldn't fit.
+- Each hour's load and reserve are covered as fully as maintenance and minimum times allow.
+- Each hour has as little essential load at risk as maintenance and minimum times allow.
 
-These hold for every station and forecast that have been read, if the command finishes.
+What follows is proved of the figures as they were read from the two files, whenever the command
+finishes. The next section says what that leaves out. The exact statements are in src/validity.stet,
+src/station_rules.stet and src/wording.stet.
 
 **The schedule**
 - The chosen schedule is valid, by the station's own ratings, reserve, maintenance, minimum times,
   hours already run and `trip_kw`, and each hour's essential load.
-- In each hour it's exactly as short as it would be with no essential load.
-- No valid schedule burns less. A start costs that machine's own starting fuel. Running fuel is what
-  the C module answered for that station, those machines and that hour's load. The boiler burns what
-  that hour's missing heat takes, to the nearest 0.01 L.
+- Trip cover never changes an hour's shortfall.
+- No valid schedule burns less within the forecast's hours. What a run burns after them isn't
+  counted.
+- A start costs that machine's own starting fuel. Running fuel and waste heat are the C module's
+  figures for those machines at that hour's load. The boiler burns what that hour's missing heat
+  takes, to the nearest 0.01 L.
 - The old schedule is the C module's answers, when it's told each hour's load, the machines that ran
   in the hour before and those in maintenance.
-- The old schedule is judged invalid exactly when it is, and the fault that's found is a real one,
-  in the first hour that has any. It's load at risk only if that hour has no other fault. A valid
-  one is replaced only by one that burns less.
-- The station is refused exactly when a running machine has maintenance inside what's left of its
-  minimum time. No schedule could then keep both rules until that time is up.
+- The old schedule is judged invalid exactly when it is. The fault that's found is a real one, in
+  the first hour that has any, and is load at risk only if that hour has no other fault.
+- A valid old schedule is replaced only by one that burns less.
+- The station is refused if a running machine has maintenance inside what's left of its minimum
+  time, since no schedule could keep both rules. Once the files are read, nothing else is refused.
 
 **The report**
 - It has a row for each hour, in order, with the right time, load, shortfall and fuel, and each
-  machine's word in the column that has its name. The rows have the essential load and what's at
-  risk exactly if some hour has an essential load, and the report then has its last section.
+  machine's word in the column that has its name.
+- If any hour has an essential load, the rows also give that load and what's at risk, and the report
+  ends with the section on trip cover. Otherwise those are left out.
 - Starting a machine at each START, and stopping it at each STOP or `STOP/maint`, runs exactly the
   chosen schedule, whose fuel is printed. `run` means that a machine stays on.
 - A machine's word has `maint` in it in every hour of its maintenance, and in no other. That word is
@@ -190,8 +195,9 @@ These hold for every station and forecast that have been read, if the command fi
 - Both totals are the same sum of running, starting and boiler fuel, and each part is right.
 - Each hour that's short is listed once, in order, with its amount and the load to shed, and no
   other hour is. It says that every hour is covered only if that's so.
-- Whichever machine trips, in whichever hour, the others hold the essential load or that hour is
-  listed with at least the amount that's lost. It says that the load survives only if that's so.
+- If any one machine trips, the `trip_kw` of the others that are running covers the essential load,
+  or that hour is listed with at least the amount that's lost. The report says that the load
+  survives only if it does in every hour.
 - Each hour that's at risk is in one line, in order, with its amount and its worst trip, and no
   other hour is. Consecutive hours share a line exactly when both are the same, and the heading
   counts the hours. Every machine that may run is running in them.
@@ -207,21 +213,28 @@ These hold for every station and forecast that have been read, if the command fi
 - If an hour is short or at risk, the report's list of those hours goes to standard error.
 
 **The exit code**
-- It's 0 only if the report or the sheet was written, every hour is covered and nothing is at risk.
-  It's 1 only if that was written and some hour is short, and 4 only if that was written, no hour is
-  short and some hour is at risk. With `--switches`, 1 and 4 also mean that the lists were written.
-  It's 3 only if writing failed. It's 2 only if a file couldn't be read or parsed, or the station
-  was refused as above, and then no schedule is printed. This leaves out `--help`, a wrong command
-  line and a missing main.foreign.
+- 0 means that the report or the sheet was written, no hour is short and nothing is at risk.
+- 1 means that it was written, and some hour is short.
+- 4 means that it was written, no hour is short and some hour is at risk.
+- With `--switches`, 1 and 4 also mean that the lists were written to standard error.
+- 3 means that writing failed.
+- 2 means that a file couldn't be read or parsed, or the station was refused as above. No schedule
+  is printed.
+
+These meanings leave out `--help`, a wrong command line and a missing main.foreign.
 
 ## Where the proofs stop
 
 These are only tested:
 - Reading and parsing the two files, refusing a misspelled heading, the command line, and the error
-  messages.
-- The C code and its glue. The proofs take its figures for fuel and heat as they come.
+  messages. If the `essential_kw` column is taken for an extra one and ignored, the report can say
+  that the essential load survives when your figures for it wouldn't.
+- The C code and its glue. The proofs take its figures for fuel and heat as they come. It's a
+  stand-in, so both totals, and which schedule burns least, rest on its guess at how machines share
+  a load.
 - Laying the cells out in columns, which a library does, and the headings other than the machines'.
-- The hourly table's "Old module" column, and the sentence that compares the two schedules.
+- The hourly table's "Old module" column, and the sentence that compares the two schedules and names
+  the old one's fault.
 - That the command finishes without a panic, and its time and memory.
 
 These are checked on every run: the forecast's rows are consecutive hours, the input's figures are
