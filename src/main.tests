@@ -720,6 +720,22 @@ test "a shortfall and load at risk stay off the sheet, and are told on standard 
   )
 }
 
+// The trip example's forecast, with something else for the heading essential_kw.
+fn trip_forecast_under(heading: Str) -> Text {
+  trip_forecast.utf8_lossy().replace("essential_kw", heading)
+}
+
+test "an invisible character before essential_kw is refused" with scenarios {
+  invisible = each("\u{feff}", "\u{200b}")
+  with_example(() => {
+    write_file("station.json", trip_station)
+    write_file("forecast.csv", trip_forecast_under("{invisible}essential_kw"))
+    result = schedule()
+    expect result.exit_code == 2 and result.stdout == "" and sheet() == result
+    expect result.stderr.contains("looks like a misspelled essential_kw")
+  })
+}
+
 test "--help explains --switches" with scenarios {
   with_example(() => {
     result = run_command("--help")
