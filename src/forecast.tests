@@ -81,6 +81,55 @@ test "no blank around essential_kw loses its figures silently" {
   }
 }
 
+fn chars_with(property: Str) -> List<Char> {
+  ranges = unicode.property_ranges(property) else panic("Unicode has no {property}")
+  var chars = List<Char>()
+  for range in ranges.chunks(2) {
+    for code in range[0]..=range[1] {
+      chars.push(Char.of(u32(code)) else panic("it's a surrogate"))
+    }
+  }
+
+  chars
+}
+
+// Unicode's own lists, and then the letters and symbols that are drawn as a blank.
+fn invisible_chars() -> List<Char> {
+  ["Control", "Format", "White_Space", "Default_Ignorable_Code_Point"].flat_map(chars_with)
+    + "\u{2800}\u{fffc}\u{13441}\u{13442}\u{16fe4}\u{1d159}".char_list()
+}
+
+fn is_read_or_refused(heading: Str) -> Bool {
+  first = "\"{heading}\",time,load_kw,heat_kw\n50,2027-06-21 18:00,70,1\n"
+  for text in [first, one_hour_under("\"{heading}\"")] {
+    hours = parse(text) catch BadForecast.misspelled(_) { continue }
+    if hours[0].essential_kw != 50 { return false }
+  }
+
+  true
+}
+
+test "no invisible character, anywhere in essential_kw, gets that column ignored" {
+  heading = "essential_kw"
+  at = each(0..=heading.size)
+  for char in invisible_chars() {
+    // An ordinary space between two letters can be seen.
+    if char == ' ' and 0 < at < heading.size { continue }
+    expect is_read_or_refused("{heading[..at]}{char}{heading[at..]}")
+  }
+}
+
+test "no mix of invisible characters gets essential_kw ignored" (picks: List<(u8, u16)>) {
+  chars = invisible_chars().filter(char => char != ' ')
+  var heading = "essential_kw".char_list()
+  for (at, pick) in picks {
+    heading.insert(at % (heading.size + 1), chars[pick % chars.size])
+  }
+
+  padding = each("", " ", "\u{200b} ")
+  expect is_read_or_refused(padding + heading.map(char => "{char}").join(""))
+}
+
 test "other extra columns are ignored" {
   heading = each("nonessential_kw", "non essential", "essentia", "wind", "")
   expect parse(one_hour_under(heading))[0].essential_kw is none
