@@ -27,6 +27,7 @@
 12. If I do what the `--switches` sheet says, I run exactly the schedule that the report would
     print.
 13. Going down the sheet, I never meet a stop before a start of the same hour.
+14. No invisible character gets my `essential_kw` column ignored: it's read, or it's refused.
 
 ## Other rules
 - On a tie, the old schedule is kept. The search is exact, so a valid old one never burns less.
@@ -62,9 +63,10 @@
   count as one if they differ only in case, in spaces at either end, in how an accent was typed or
   in having one control character for another. Other look-alikes, such as a no-break space for a
   space, count as two.
-- A forecast heading that begins with `essential`, in any case, but isn't `essential_kw` is refused,
-  and the first such is quoted. Spaces and tabs around `essential_kw` don't count. With any other
-  blank there, such as a no-break space, its figures wouldn't be read, so it's refused too.
+- In a heading, a character is invisible if it's a control or format character, takes no room of its
+  own (as a separately typed accent doesn't), is drawn as a blank, or is private or unassigned in
+  Unicode. An ordinary space isn't, so `essen tial_kw` is a misspelling that's ignored.
+- If several headings look like a misspelled `essential_kw`, the first is quoted.
 - Other extra columns in the forecast are ignored, even one such as `esential_kw`. The station's
   figure then holds in every hour.
 - `null` is refused for `essential_kw` and `trip_kw`, as it is for any other power figure.

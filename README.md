@@ -48,8 +48,9 @@ risk. A panic gives 101, and running out of memory 102.
 The **forecast** is CSV with a row for each hour, in order, and the columns `time`, `load_kw` and
 `heat_kw`, and optionally `essential_kw`. Its last line needs no line break. So a file that was cut
 short inside its last number can't be told from a whole one, and 110 kW may be read as 11. A heading
-that begins with `essential`, in any case, but isn't `essential_kw` is refused. Spaces at its ends
-don't count, and other extra columns are ignored.
+that begins with `essential`, in any case and once its invisible characters are left out, but isn't
+`essential_kw` is refused. Spaces and tabs at its ends don't count, and nor does a byte-order mark
+that begins the file. Other extra columns are ignored, even one such as `esential_kw`.
 
 The **station** is JSON, with `reserve_kw`, `boiler_litres_per_kwh`, optionally `essential_kw`, and
 three `generators`:

@@ -34,8 +34,19 @@ pub BadForecast is Shown {
 // ignored as an extra column.
 const cell_padding = ascii_set(" \t")
 
+// Unicode counts these as letters or symbols, but they're drawn as a blank.
+const blank_glyphs: List<Char> = ['\u{2800}', '\u{fffc}', '\u{13441}', '\u{13442}', '\u{1d159}']
+
+fn is_invisible(char: Char) -> Bool {
+  not unicode.is_printable(char)
+    or unicode.is_default_ignorable(char)
+    or unicode.char_width(char) == 0
+    or blank_glyphs.has(char)
+}
+
 fn is_misspelled(heading: Str) -> Bool {
-  unicode.name_key(heading).starts_with("essential")
+  visible = unicode.split_where(heading, is_invisible).join("")
+  unicode.name_key(visible).starts_with("essential")
     and heading.trim_chars(cell_padding) != "essential_kw"
 }
 

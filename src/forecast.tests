@@ -135,4 +135,10 @@ test "other extra columns are ignored" {
   expect parse(one_hour_under(heading))[0].essential_kw is none
 }
 
+test "a misspelling that can be seen is ignored, with or without an invisible character" {
+  heading = each("esential_kw", "#essential_kw", "essen tial_kw", "\u{975e}essential_kw")
+  invisible = each("", "\u{feff}")
+  expect parse(one_hour_under("{invisible}{heading}"))[0].essential_kw is none
+}
+
 expect parse("time,load_kw,heat_kw,note\n2027-06-21 18:00,70,1,essential work\n").size == 1
