@@ -736,6 +736,23 @@ test "an invisible character before essential_kw is refused" with scenarios {
   })
 }
 
+test "a machine that's stopped too near its maintenance to start again gets a warning"
+    with scenarios {
+  station =
+    station_with(gentoo: job("09:00", "12:00"), emperor: running_for(20) + job("12:00", "15:00"))
+  stdout = """
+    Switching for 5 hours from 2027-06-22 03:00
+    Already running: Emperor
+
+    2027-06-22 03:00  START Gentoo
+    2027-06-22 03:00  STOP Emperor
+
+    """
+  stderr = "Warning: Emperor is left stopped, and can't start before its maintenance at "
+    + "2027-06-22 12:00. Plan past that hour.\n"
+  expect_sheet(station, forecast_from(3, [80; 5]), CommandResult { exit_code: 0, stdout, stderr })
+}
+
 test "--help explains --switches" with scenarios {
   with_example(() => {
     result = run_command("--help")
