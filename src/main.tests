@@ -765,6 +765,12 @@ test "--help explains --switches" with scenarios {
 // words, as the technician would, has the model judge it, and expects the report that the model
 // would give. The sheet is then copied out of that report, as the technician used to do.
 
+fn schedule_for(world: World) -> CommandResult {
+  write_file("station.json", world.station_file())
+  write_file("forecast.csv", world.forecast_file())
+  schedule()
+}
+
 fn read_schedule(world: World, stdout: Str) -> List<Int> {
   stdout.lines()[1..world.hours.size + 1].map(line => {
     words = line.words().list()
@@ -888,14 +894,25 @@ fn World.sheet_from(self, report: Str) -> Text {
 }
 
 // Each list runs from its heading to the next blank line, or to the end.
-fn warnings_from(report: Str) -> Text {
-  var warnings = ""
+fn lists_from(report: Str) -> Text {
+  var lists = ""
   for heading in ["\nSHORTFALL in ", "\nAT RISK in "] {
     (_, some(rest)) = report.cut_text(heading) else continue
-    warnings.add("{heading}{rest.cut_text("\n\n").0.trim_end()}\n")
+    lists.add("{heading}{rest.cut_text("\n\n").0.trim_end()}\n")
   }
 
-  warnings
+  lists
+}
+
+fn World.warnings(self, chosen: [Int]) -> Text {
+  var lines = ""
+  for number, name in names {
+    hour = @blocked_at(chosen, number) else continue
+    lines.add("Warning: {name} is left stopped, and can't start before its maintenance at ")
+    lines.add("{time_text(hour)}. Plan past that hour.\n")
+  }
+
+  lines
 }
 
 type Outcome =
@@ -911,11 +928,10 @@ type Outcome =
   | at_risk_and_short
   | cover_is_free
   | cover_costs_fuel
+  | left_stopped
 
 fn expect_right_report(world: World, tries_all: Bool) -> List<Outcome> {
-  write_file("station.json", world.station_file())
-  write_file("forecast.csv", world.forecast_file())
-  result = schedule()
+  result = schedule_for(world)
   best = world.best_score(tries_all) else {
     expect result.exit_code == 2 and result.stdout == ""
     expect result.stderr.contains("its maintenance begins before its minimum time is up")
@@ -924,9 +940,10 @@ fn expect_right_report(world: World, tries_all: Bool) -> List<Outcome> {
   }
 
   exit_code: u8 = if best.lack > 0 { 1 } else if best.risk > 0 { 4 } else { 0 }
-  expect result.exit_code == exit_code and result.stderr == ""
+  expect result.exit_code == exit_code
   chosen = read_schedule(world, result.stdout)
   expect world.score(chosen) == best
+  expect result.stderr == world.warnings(chosen)
 
   previous = world.old_schedule()
   saving = world.totals(previous)[3] - best.fuel
@@ -985,10 +1002,11 @@ fn expect_right_report(world: World, tries_all: Bool) -> List<Outcome> {
   expect sheet() == CommandResult {
     exit_code,
     stdout: world.sheet_from(result.stdout),
-    stderr: warnings_from(result.stdout),
+    stderr: lists_from(result.stdout) + result.stderr,
   }
 
   if result.stdout.contains("STOP/maint") { outcomes.push(:stop_for_job) }
+  if result.stderr.contains("left stopped") { outcomes.push(:left_stopped) }
   outcomes
 }
 
@@ -1028,6 +1046,43 @@ test "the report has the best trip cover for any length up to a week" (seed: Int
   set_time_limit(120s)
   world = draw_world_with_trips(seed, 1 + extra_hours % 168)
   with_example(() => _ = expect_right_report(world, tries_all: false))
+}
+
+// Whether planning the first `cut` hours, obeying that and planning the rest leaves some hour
+// shorter, or with more at risk, than `whole` does. If so, there has to have been a warning.
+fn is_harmed_by_cut(world: World, whole: [Int], cut: Int) -> Bool {
+  first = World { ..world, hours: world.hours[..cut] }
+  result = schedule_for(first)
+  obeyed = read_schedule(first, result.stdout)
+  rest = world.after(obeyed)
+  pieced = obeyed + read_schedule(rest, schedule_for(rest).stdout)
+
+  is_harmed = any hour, set in pieced {
+    world.lack(hour, set) > world.lack(hour, whole[hour])
+      or world.risk(hour, set) > world.risk(hour, whole[hour])
+  }
+
+  if is_harmed { expect result.stderr.contains("is left stopped") }
+  is_harmed
+}
+
+test "planning in two parts does no harm without a warning" with scenarios {
+  set_time_limit(120s)
+  worlds = List
+    .filled_by(100, seed => draw_world_with_trips(seed, 10))
+    .filter(world => not world.engines.any(engine => engine.is_trapped()))
+  var harm_count = 0
+  with_example(() => {
+    for world in worlds {
+      whole = read_schedule(world, schedule_for(world).stdout)
+      for cut in 1..world.hours.size {
+        if is_harmed_by_cut(world, whole, cut) { harm_count += 1 }
+      }
+    }
+  })
+
+  // The draws have to reach the harm, or the test would say nothing.
+  expect harm_count >= 5
 }
 
 // The technician can't move the maintenance, so changes the figure that a refusal names, an hour at

@@ -196,6 +196,33 @@ pub fn World.best_score(self, tries_all: Bool) -> Score? {
   plays.filter(play => @can_end(play)).map(play => play.score).min()
 }
 
+// Planning again
+
+// The first hour of maintenance that a start just after the forecast would run into. It's none if
+// there's no such hour, or if the engine is left on or is in maintenance by then.
+pub fn World.blocked_at(self, schedule: [Int], number: Int) -> Int? {
+  engine = @engines[number]
+  if is_on(schedule[schedule.size - 1], number) or engine.is_serviced(schedule.size) { return none }
+  for hour in schedule.size..schedule.size + engine.minimum {
+    if engine.is_serviced(hour) { return hour }
+  }
+
+  none
+}
+
+// The hours that are left once a schedule for the first ones has been obeyed.
+pub fn World.after(self, obeyed: [Int]) -> World {
+  var world = World { ..self, hours: @hours[obeyed.size..] }
+  for number, edit engine in world.engines {
+    engine.jobs = engine.jobs.map(((from, until)) => (from - obeyed.size, until - obeyed.size))
+    for set in obeyed {
+      engine.running_for = if is_on(set, number) { (engine.running_for else 0) + 1 } else { none }
+    }
+  }
+
+  world
+}
+
 // Drawn worlds
 
 // A curve may bend either way, or even fall.
