@@ -28,6 +28,8 @@
     print.
 13. Going down the sheet, I never meet a stop before a start of the same hour.
 14. No invisible character gets my `essential_kw` column ignored: it's read, or it's refused.
+15. Unless I'm warned that a machine is left stopped, obeying a schedule never gives the next
+    forecast more shortfall or risk than one longer forecast would have.
 
 ## Other rules
 - On a tie, the old schedule is kept. The search is exact, so a valid old one never burns less.
@@ -43,6 +45,8 @@
   and no other.
 - A run may go on past the end of the forecast, and its fuel there isn't counted. Maintenance after
   the end still rules out a start that's too near it.
+- A machine that's left stopped gets its warning whether or not it'll be needed, and even if it never
+  ran. If the schedule itself can't be written, the exit code is 3 and there are no warnings.
 - A stopped machine may start again in the next hour, and there's no minimum load.
 - Running machines share the load in proportion to their ratings. Load above their total is shed,
   and burns no fuel.

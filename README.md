@@ -155,6 +155,19 @@ AT RISK in 2 hours, even with every machine running that may:
 2027-06-22 09:00 for 2 hours  14.0 kW lost if Emperor trips
 ```
 
+## Warnings
+
+Warnings go to standard error, a line each, after everything else, with or without `--switches`.
+They change neither the schedule nor the exit code, except that failing to write one gives 3. A
+refused run has none.
+
+    Warning: Emperor is left stopped, and can't start before its maintenance at 2027-06-22 12:00. Plan past that hour.
+
+This is given for each machine that isn't running in the last hour, and isn't in maintenance in the
+hour after it, if a start in that next hour wouldn't leave room for its minimum time. They're in the
+station file's order. The schedule knows nothing of the load after the forecast, so if you'll need
+that machine before its maintenance, only a longer forecast can keep it on.
+
 ## What's proved
 
 A schedule is *valid* if:

@@ -1,8 +1,9 @@
 // generators [--switches] STATION FORECAST
 //
 // Prints an hourly schedule for the generators, and its fuel beside the old module's, or with
-// --switches just its starts and stops. Exits with 1 if an hour is short, with 2 for bad input,
-// with 3 if output was lost, and with 4 if no hour is short but some essential load is at risk.
+// --switches just its starts and stops. Any warnings follow on standard error. Exits with 1 if an
+// hour is short, with 2 for bad input, with 3 if output was lost, and with 4 if no hour is short
+// but some essential load is at risk.
 import cli
 import io
 import system
@@ -99,7 +100,8 @@ fn run(options: Options) -> Supply {
   prove rules.has_essential_load() == has_essential_load(report)
   output = if options.switches { report.sheet() } else { report.text() }
   io.write_stdout(output) catch e { fail output_lost("{e}") }
-  if options.switches { warn(report.warnings()) }
+  lists = if options.switches { report.lists() } else { "" }
+  warn(lists + report.warnings())
 
   if not report.shortfalls().is_empty() { return :short }
   if report.risks().is_empty() { :safe } else { :at_risk }
@@ -129,6 +131,7 @@ fn main() -> u8 {
   claim before io.write_stdout(_) { not is_input_bad() }
   claim before Report.text(report) { is_from_input(report) }
   claim before Report.sheet(report) { is_from_input(report) }
+  claim before Report.lists(report) { is_from_input(report) }
   claim before Report.warnings(report) { is_from_input(report) }
   claim before io.write_stdout(output) {
     if wants_sheet() {
@@ -138,11 +141,25 @@ fn main() -> u8 {
     }
   }
 
-  // The sheet doesn't say what's short or at risk, so its warnings have to be written too.
+  // The sheet doesn't say what's short or at risk, so its lists have to be written too.
   claim not wants_sheet() or result is not (1 | 4) or Stderr.write returned :done
+
+  // The warnings come once, after everything else, and no schedule is given without them.
+  claim Stderr.write.calls.size <= 1
   claim before Stderr.write(output) {
-    wants_sheet() and last Report.warnings(_) returned warnings and output == warnings.bytes
+    io.write_stdout returned _
+      and last Report.warnings(_) returned warnings
+      and if wants_sheet() {
+        last Report.lists(_) returned lists and output == lists.bytes + warnings.bytes
+      } else {
+        output == warnings.bytes
+      }
   }
+
+  claim cli.read<Options> failed _
+    or result is not (0 | 1 | 4)
+    or Stderr.write returned :done
+    or (last Report.warnings(_) returned warnings and warnings.is_empty())
 
   // A command line that's wrong, or asks for help, gets its exit code from `cli.report`.
   claim cli.read<Options> failed _ or match result {

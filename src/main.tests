@@ -1069,7 +1069,7 @@ fn is_harmed_by_cut(world: World, whole: [Int], cut: Int) -> Bool {
 test "planning in two parts does no harm without a warning" with scenarios {
   set_time_limit(120s)
   worlds = List
-    .filled_by(100, seed => draw_world_with_trips(seed, 10))
+    .filled_by(300, seed => draw_world_with_trips(seed, 8))
     .filter(world => not world.engines.any(engine => engine.is_trapped()))
   var harm_count = 0
   with_example(() => {

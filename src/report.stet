@@ -1,5 +1,5 @@
 // The text that the technician reads: the hourly schedule, both fuel totals, any shortfall and
-// the trip cover, or else just the sheet of starts and stops.
+// the trip cover, or else just the sheet of starts and stops. Either is followed by any warnings.
 import printf
 import unicode
 import ./forecast { Forecast }
@@ -9,12 +9,13 @@ import ./plan { Plan }
 import ./rules { Breach, Rules }
 import ./station { Station }
 import ./station_rules { serviced_when_due }
-import ./units { Kw }
+import ./units { ClockHour, Kw }
 import ./wording {
   are_hourly_rows, are_risks, are_shortfalls, are_switches, are_total_rows, cover_words,
   has_essential_load, is_consistent, is_covered, is_protected, is_row_for, is_shortfall, is_switch,
   is_word_for, names_words, protection_words, risk_words, sheet_words, shortfall_words,
-  switch_words, switching_words, trip_words, warning_words,
+  switch_words, switching_words, trip_words, list_words, is_left_stopped, is_next_maintenance,
+  left_stopped_words,
 }
 
 pub data Report {
@@ -361,9 +362,9 @@ pub fn Report.sheet(self) -> Text {
 
 // The report's lists of what's short and what's at risk, each after a blank line. The sheet has no
 // room for them, but they have to be told. It's empty if there's nothing to list.
-pub fn Report.warnings(self) -> Text {
+pub fn Report.lists(self) -> Text {
   proved require is_consistent(self)
-  claim result == warning_words(self, @shortfalls(), @risks())
+  claim result == list_words(self, @shortfalls(), @risks())
 
   shortfalls = @shortfalls()
   risks = @risks()
@@ -371,4 +372,43 @@ pub fn Report.warnings(self) -> Text {
   if not shortfalls.is_empty() { lists.add("\n" + @shortfall_lines(shortfalls)) }
   if not risks.is_empty() { lists.add("\n" + @risk_lines(risks)) }
   lists
+}
+
+// The hour of maintenance that keeps a stopped machine from starting just after the forecast.
+fn Report.blocked_at(self, machine: Machine) -> ClockHour? {
+  proved require is_consistent(self)
+  claim (result is not none) == is_left_stopped(self, machine)
+  claim if result is some(time) { is_next_maintenance(self, machine, time) }
+
+  next_hour = @forecast.size
+  limits = @rules.machines[machine]
+  if has(@plan.chosen.lineups[next_hour - 1], machine)
+      or limits.is_in_maintenance(next_hour)
+      or limits.may_start(next_hour) {
+    return none
+  }
+
+  first = @forecast[0].time
+  starts = @station.generators[machine].maintenance.map(job => job.from)
+  starts.filter(time => time.hours_after(first) > next_hour).min_by(time => time.hours_after(first))
+}
+
+fn Report.left_stopped_line(self, machine: Machine) -> Text {
+  proved require is_consistent(self)
+  claim result == left_stopped_words(self, machine, @blocked_at(machine))
+
+  time = @blocked_at(machine) else return ""
+  "Warning: {@name(machine)} is left stopped, and can't start before its maintenance at {time}. "
+    + "Plan past that hour.\n"
+}
+
+// A line for each thing that the schedule's own hours don't show. It's empty if there's none.
+pub fn Report.warnings(self) -> Text {
+  proved require is_consistent(self)
+  claim result
+    == left_stopped_words(self, 0, @blocked_at(0))
+      + left_stopped_words(self, 1, @blocked_at(1))
+      + left_stopped_words(self, 2, @blocked_at(2))
+
+  @left_stopped_line(0) + @left_stopped_line(1) + @left_stopped_line(2)
 }

@@ -8,7 +8,7 @@ import ./rules { is_flat_out }
 import ./station_rules {
   are_rules_of, essential_in, held_in_a_trip, is_due, is_on, valid_harms_no_machine,
 }
-import ./units { Kw, Litres }
+import ./units { ClockHour, Kw, Litres }
 import ./validity { is_valid, runs_only_available }
 
 // Its parts are all about the same station and forecast.
@@ -346,9 +346,40 @@ pub spec fn sheet_words(report: Report, switches: [Switch]) -> [u8] {
     + switching_words(report, switches)
 }
 
-pub spec fn warning_words(report: Report, shortfalls: [Shortfall], risks: [Risk]) -> [u8] {
+pub spec fn list_words(report: Report, shortfalls: [Shortfall], risks: [Risk]) -> [u8] {
   short = if is_covered(report) { [] } else { "\n" + cover_words(report, shortfalls) }
   if is_protected(report) { short } else { short + "\n" + protection_words(report, risks) }
+}
+
+// The number of the ClockHour that follows the forecast's last.
+spec fn hour_after(report: Report) -> Int {
+  report.forecast[0].time.number() + report.forecast.size
+}
+
+// It's off in the last hour and free in the next, but a run from there would meet its maintenance.
+pub spec fn is_left_stopped(report: Report, machine: Machine) -> Bool {
+  generator = report.station.generators[machine]
+  next = hour_after(report)
+  not is_running(report, machine, report.forecast.size - 1)
+    and not is_due(generator, next)
+    and any job in generator.maintenance {
+      next < job.from.number() < next + generator.min_run_hours
+    }
+}
+
+// It's the machine's first hour of maintenance after the forecast.
+pub spec fn is_next_maintenance(report: Report, machine: Machine, time: ClockHour) -> Bool {
+  generator = report.station.generators[machine]
+  time.number() >= hour_after(report)
+    and is_due(generator, time.number())
+    and every earlier in hour_after(report)..time.number() { not is_due(generator, earlier) }
+}
+
+pub spec fn left_stopped_words(report: Report, machine: Machine, blocked_at: ClockHour?) -> [u8] {
+  time = blocked_at else return []
+  "Warning: "
+    + name_of(report, machine)
+    + " is left stopped, and can't start before its maintenance at {time}. Plan past that hour.\n"
 }
 
 // The rest of this file checks the words against the harm that they could do, for a technician who

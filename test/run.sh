@@ -28,3 +28,19 @@ if [ -w /dev/full ]; then
   "$PROGRAM" --switches station.json forecast.csv > out 2> /dev/full || code=$?
   test "$code" = 3
 fi
+
+# The same goes for a warning, with or without the sheet. B is stopped too near its job to start.
+job='{"from": "2027-06-21 20:00", "until": "2027-06-21 21:00"}'
+sed "/25, 50, 75/s/\"min_run_hours\": 1/\"min_run_hours\": 2, \"maintenance\": [$job]/" \
+  station.json > serviced.json
+printf 'time,load_kw,heat_kw\n2027-06-21 18:00,10,0\n' > forecast.csv
+for option in '' --switches; do
+  "$PROGRAM" $option serviced.json forecast.csv > out 2>&1
+  tail -n 1 out | grep -qF 'Warning: B is left stopped'
+  if [ -w /dev/full ]; then
+    code=0
+    "$PROGRAM" $option serviced.json forecast.csv > out 2> /dev/full || code=$?
+    test "$code" = 3
+    "$PROGRAM" $option station.json forecast.csv > out 2> /dev/full
+  fi
+done
