@@ -967,6 +967,14 @@ fn lists_from(report: Str) -> Text {
 fn World.warnings(self, chosen: [Int]) -> Text {
   var lines = ""
   for number, name in names {
+    for (from, until) in @engines[number].jobs {
+      if any hour in from..until { hour >= 0 } { continue }
+      lines.add("Warning: {name}'s maintenance from {time_text(from)} until {time_text(until)} ")
+      lines.add("is already over.\n")
+    }
+  }
+
+  for number, name in names {
     hour = @blocked_at(chosen, number) else continue
     lines.add("Warning: {name} is left stopped, and can't start before its maintenance at ")
     lines.add("{time_text(hour)}. Plan past that hour.\n")
@@ -989,6 +997,7 @@ type Outcome =
   | cover_is_free
   | cover_costs_fuel
   | left_stopped
+  | past_job
 
 fn expect_right_report(world: World, tries_all: Bool) -> List<Outcome> {
   result = schedule_for(world)
@@ -1067,6 +1076,7 @@ fn expect_right_report(world: World, tries_all: Bool) -> List<Outcome> {
 
   if result.stdout.contains("STOP/maint") { outcomes.push(:stop_for_job) }
   if result.stderr.contains("left stopped") { outcomes.push(:left_stopped) }
+  if result.stderr.contains("already over") { outcomes.push(:past_job) }
   outcomes
 }
 
