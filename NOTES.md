@@ -30,6 +30,7 @@
 14. No invisible character gets my `essential_kw` column ignored: it's read, or it's refused.
 15. Unless I'm warned that a machine is left stopped, obeying a schedule never gives the next
     forecast more shortfall or risk than one longer forecast would have.
+16. Every maintenance job that's over before the forecast begins is named to me.
 
 ## Other rules
 - On a tie, the old schedule is kept. The search is exact, so a valid old one never burns less.

@@ -159,14 +159,20 @@ AT RISK in 2 hours, even with every machine running that may:
 
 Warnings go to standard error, a line each, after everything else, with or without `--switches`.
 They change neither the schedule nor the exit code, except that failing to write one gives 3. A
-refused run has none.
+refused run has none. Past jobs come first, and each kind is in the station file's order.
+
+    Warning: Gentoo's maintenance from 2026-06-22 09:00 until 2026-06-22 15:00 is already over.
+
+This is given for each job whose `until` is at or before the forecast's first hour, in case its date
+was mistyped. Deleting finished jobs from the station file quiets it. **Other wrong dates aren't
+noticed,** such as next year's for this year's.
 
     Warning: Emperor is left stopped, and can't start before its maintenance at 2027-06-22 12:00. Plan past that hour.
 
 This is given for each machine that isn't running in the last hour, and isn't in maintenance in the
-hour after it, if a start in that next hour wouldn't leave room for its minimum time. They're in the
-station file's order. The schedule knows nothing of the load after the forecast, so if you'll need
-that machine before its maintenance, only a longer forecast can keep it on.
+hour after it, if a start in that next hour wouldn't leave room for its minimum time. The schedule
+knows nothing of the load after the forecast, so if you'll need that machine before its maintenance,
+plan with a longer one.
 
 ## What's proved
 

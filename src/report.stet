@@ -7,15 +7,15 @@ import ./fuel { FuelTable, Usage }
 import ./lineup { Lineup, Machine, has, machine_count }
 import ./plan { Plan }
 import ./rules { Breach, Rules }
-import ./station { Station }
+import ./station { Maintenance, Station }
 import ./station_rules { serviced_when_due }
 import ./units { ClockHour, Kw }
 import ./wording {
-  are_hourly_rows, are_risks, are_shortfalls, are_switches, are_total_rows, cover_words,
-  has_essential_load, is_consistent, is_covered, is_protected, is_row_for, is_shortfall, is_switch,
-  is_word_for, names_words, protection_words, risk_words, sheet_words, shortfall_words,
-  switch_words, switching_words, trip_words, list_words, is_left_stopped, is_next_maintenance,
-  left_stopped_words,
+  past_job_words, past_jobs_words, are_hourly_rows, are_risks, are_shortfalls, are_switches,
+  are_total_rows, cover_words, has_essential_load, is_consistent, is_covered, is_protected,
+  is_row_for, is_shortfall, is_switch, is_word_for, names_words, protection_words, risk_words,
+  sheet_words, shortfall_words, switch_words, switching_words, trip_words, list_words,
+  is_left_stopped, is_next_maintenance, left_stopped_words,
 }
 
 pub data Report {
@@ -374,6 +374,22 @@ pub fn Report.lists(self) -> Text {
   lists
 }
 
+// A job that's over may have been typed with the wrong year. It's empty for any other job.
+fn Report.past_job_line(self, machine: Machine, job: Maintenance) -> Text {
+  claim result == past_job_words(self, machine, job)
+
+  if job.until.hours_after(@forecast[0].time) > 0 { return "" }
+  "Warning: {@name(machine)}'s maintenance from {job.from} until {job.until} is already over.\n"
+}
+
+fn Report.past_job_lines(self, machine: Machine) -> Text {
+  claim result == past_jobs_words(self, machine)
+
+  var lines = ""
+  for job in @station.generators[machine].maintenance { lines.add(@past_job_line(machine, job)) }
+  lines
+}
+
 // The hour of maintenance that keeps a stopped machine from starting just after the forecast.
 fn Report.blocked_at(self, machine: Machine) -> ClockHour? {
   proved require is_consistent(self)
@@ -406,9 +422,13 @@ fn Report.left_stopped_line(self, machine: Machine) -> Text {
 pub fn Report.warnings(self) -> Text {
   proved require is_consistent(self)
   claim result
-    == left_stopped_words(self, 0, @blocked_at(0))
+    == past_jobs_words(self, 0)
+      + past_jobs_words(self, 1)
+      + past_jobs_words(self, 2)
+      + left_stopped_words(self, 0, @blocked_at(0))
       + left_stopped_words(self, 1, @blocked_at(1))
       + left_stopped_words(self, 2, @blocked_at(2))
 
-  @left_stopped_line(0) + @left_stopped_line(1) + @left_stopped_line(2)
+  past_jobs = @past_job_lines(0) + @past_job_lines(1) + @past_job_lines(2)
+  past_jobs + @left_stopped_line(0) + @left_stopped_line(1) + @left_stopped_line(2)
 }

@@ -5,6 +5,7 @@ import ./fuel { Usage, start_fuel }
 import ./lineup { Machine, machine_count }
 import ./report { Report, Risk, Shortfall, Switch }
 import ./rules { is_flat_out }
+import ./station { Maintenance }
 import ./station_rules {
   are_rules_of, essential_in, held_in_a_trip, is_due, is_on, valid_harms_no_machine,
 }
@@ -349,6 +350,19 @@ pub spec fn sheet_words(report: Report, switches: [Switch]) -> [u8] {
 pub spec fn list_words(report: Report, shortfalls: [Shortfall], risks: [Risk]) -> [u8] {
   short = if is_covered(report) { [] } else { "\n" + cover_words(report, shortfalls) }
   if is_protected(report) { short } else { short + "\n" + protection_words(report, risks) }
+}
+
+pub spec fn past_job_words(report: Report, machine: Machine, job: Maintenance) -> [u8] {
+  if report.forecast[0].time.number() < job.until.number() { return [] }
+  "Warning: "
+    + name_of(report, machine)
+    + "'s maintenance from {job.from} until {job.until} is already over.\n"
+}
+
+pub spec fn past_jobs_words(report: Report, machine: Machine) -> [u8] {
+  report.station.generators[machine].maintenance.flat_map(
+    job => past_job_words(report, machine, job)
+  )
 }
 
 // The number of the ClockHour that follows the forecast's last.
