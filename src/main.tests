@@ -813,6 +813,35 @@ test "a job that ends as the forecast begins is over, and a minimum time that ju
   expect_result(station, forecast_from(3, [80; 5]), CommandResult { exit_code: 0, stdout, stderr })
 }
 
+// The trip example's forecast, with more on the end of its headings and of each row.
+fn trip_forecast_with(headings: Str, cells: Str) -> Text {
+  var text = ""
+  for row, line in trip_forecast.utf8_lossy().lines() {
+    text.add("{line}{if row == 0 { headings } else { cells }}\n")
+  }
+
+  text
+}
+
+test "extra columns with equal headings change nothing" with scenarios {
+  (headings, cells) = each((",note,note", ",a,b"), (", , ", ", , "), (",note,note, , ", ",a,b, , "))
+  with_example(() => {
+    write_file("station.json", trip_station)
+    write_file("forecast.csv", trip_forecast)
+    expected = (schedule(), sheet())
+    write_file("forecast.csv", "\u{feff}" + trip_forecast_with(headings, cells))
+    expect (schedule(), sheet()) == expected
+  })
+}
+
+test "a repeated heat_kw is refused, and named" with scenarios {
+  expect_result(
+    trip_station.utf8_lossy(),
+    trip_forecast_with(",heat_kw", ",5"),
+    refused("forecast.csv: more than one column has the heading heat_kw"),
+  )
+}
+
 test "--help explains --switches" with scenarios {
   with_example(() => {
     result = run_command("--help")
