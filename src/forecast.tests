@@ -142,3 +142,53 @@ test "a misspelling that can be seen is ignored, with or without an invisible ch
 }
 
 expect parse("time,load_kw,heat_kw,note\n2027-06-21 18:00,70,1,essential work\n").size == 1
+
+const read_headings: List<Text> = ["time", "load_kw", "heat_kw", "essential_kw"]
+
+// One hour, with each of `extras` put among the four columns that are read.
+fn one_hour_among(extras: [(u8, Text)]) -> Text {
+  var headings = copy read_headings
+  var cells: List<Text> = ["2027-06-21 18:00", "70", "1", "50"]
+  for (place, heading) in extras {
+    at = place % (headings.size + 1)
+    headings.insert(at, heading)
+    cells.insert(at, "9")
+  }
+
+  "{headings.join(",")}\n{cells.join(",")}\n"
+}
+
+// There are few headings to draw from, so that they're often equal.
+fn extra_columns(picks: [(u8, u8)]) -> List<(u8, Text)> {
+  headings: List<Text> = [
+    "note",
+    " note",
+    "\"note\"",
+    "",
+    " ",
+    "\t",
+    "Time",
+    "load",
+    "\u{feff}time",
+  ]
+  picks.map(((place, pick)) => (place, headings[pick % headings.size]))
+}
+
+test "extra columns never change what's read" (picks: List<(u8, u8)>) {
+  // A byte-order mark that began the file wouldn't be part of a heading.
+  expect parse("\u{feff}" + one_hour_among(extra_columns(picks))) == parse(one_hour_among([]))
+}
+
+test "a column that's read is never repeated without being named" (
+  picks: List<(u8, u8)>,
+  place: u8,
+) {
+  name = read_headings[each(0..read_headings.size)]
+  heading: Text = each("{name}", " {name}\t", "\"{name}\"")
+  _ = parse("\u{feff}" + one_hour_among(extra_columns(picks) + [(place, heading)])) catch e {
+    expect "{e}" == "more than one column has the heading {name}"
+    return
+  }
+
+  panic("it was accepted")
+}
