@@ -50,7 +50,8 @@ The **forecast** is CSV with a row for each hour, in order, and the columns `tim
 short inside its last number can't be told from a whole one, and 110 kW may be read as 11. A heading
 that begins with `essential`, in any case and once its invisible characters are left out, but isn't
 `essential_kw` is refused. Spaces and tabs at its ends don't count, and nor does a byte-order mark
-that begins the file. Other extra columns are ignored, even one such as `esential_kw`.
+that begins the file. Other extra columns are ignored, even one such as `esential_kw`, and even if
+their headings are equal. Repeating one of the four that are read is refused.
 
 The **station** is JSON, with `reserve_kw`, `boiler_litres_per_kwh`, optionally `essential_kw`, and
 three `generators`:

@@ -19,6 +19,7 @@ pub type BadForecast =
   | empty
   | out_of_step(time: ClockHour, previous: ClockHour)
   | misspelled(heading: Text)
+  | repeated(heading: Text)
 
 pub BadForecast is Shown {
   fn text(self) -> Text {
@@ -26,6 +27,7 @@ pub BadForecast is Shown {
       :empty => "the forecast has no hours"
       :out_of_step(time, previous) => "{time} isn't the hour after {previous}"
       :misspelled(heading) => "the heading \"{heading}\" looks like a misspelled essential_kw"
+      :repeated(heading) => "more than one column has the heading {heading}"
     }
   }
 }
@@ -52,16 +54,29 @@ fn is_misspelled(heading: Str) -> Bool {
 
 fn check_headings(text: Str) {
   var reader = csv.reader(text, ',')
-  if reader.next() and reader.row.first_where(is_misspelled) is some(heading) {
+  if not reader.next() { return }
+  if reader.row.first_where(is_misspelled) is some(heading) {
     fail BadForecast.misspelled(heading.trim())
+  }
+
+  for name in csv.column_names<Demand>() {
+    if reader.row.count(heading => heading.trim_chars(cell_padding) == name) > 1 {
+      fail BadForecast.repeated(name)
+    }
   }
 }
 
 pub fn parse(text: Str) -> Forecast {
   check_headings(text)
 
-  options = csv.RecordOptions { allow_missing: ["essential_kw"], trim_cells: true }
-  hours = csv.decode<Demand>(text, ',', options)
+  // Any heading that's still repeated is an extra column's. A row may be as long as the file.
+  options = csv.Options {
+    header_rules: csv.HeaderRules { duplicate_names: :first },
+    max_row_bytes: text.size,
+  }
+
+  records = csv.RecordOptions { allow_missing: ["essential_kw"], trim_cells: true }
+  hours = csv.decode_with<Demand>(text, options, records: records)
   if hours.is_empty() { fail BadForecast.empty }
 
   for row in 1..hours.size {

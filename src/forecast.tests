@@ -192,3 +192,7 @@ test "a column that's read is never repeated without being named" (
 
   panic("it was accepted")
 }
+
+test "a row may be longer than the CSV library's usual limit" {
+  expect parse(one_hour_under("note".repeat(300_000))).size == 1
+}
