@@ -736,6 +736,19 @@ test "an invisible character before essential_kw is refused" with scenarios {
   })
 }
 
+test "a refusal shows what's wrong with a heading that looks right" with scenarios {
+  (heading, shown) = each(
+    ("\"essential_kw\n\"", `essential_kw\x0a`),
+    ("\u{feff}essential_kw", "<U+FEFF>essential_kw"),
+    ("\u{200b}essential_kw", "<U+200B>essential_kw"),
+    (" \tessential_kw\u{a0} ", "essential_kw<U+00A0>"),
+  )
+  station = trip_station.utf8_lossy()
+  expected = refused("forecast.csv: the heading \"{shown}\" looks like a misspelled essential_kw")
+  expect_result(station, trip_forecast_under(heading), expected)
+  expect_sheet(station, trip_forecast_under(heading), expected)
+}
+
 test "a machine that's stopped too near its maintenance to start again gets a warning"
     with scenarios {
   station =
