@@ -749,6 +749,52 @@ test "a refusal shows what's wrong with a heading that looks right" with scenari
   expect_sheet(station, trip_forecast_under(heading), expected)
 }
 
+fn as_quoted(char: Char) -> Text {
+  code = Int(char)
+  match code {
+    0x09 | 0x20..=0x7e => "{char}"
+    0x00..=0x1f | 0x7f => "\\x{code.hex(2)}"
+    0x80..=0x9f => "\\xc2\\x{code.hex(2)}"
+    else => "<U+{code.hex(4).upper_ascii()}>"
+  }
+}
+
+fn refusal_under(headings: Str) -> Text {
+  write_file("forecast.csv", "{headings}\n")
+  result = schedule()
+  expect result.exit_code == 2 and result.stdout == ""
+  result.stderr
+}
+
+fn expect_whole_quote(ending: [Char]) {
+  heading = "essential_kw" + ending.map(char => "{char}").join("")
+  if ending.all(char => char is ' ' | '\t') { return }
+  shown = heading.trim_chars(ascii_set(" \t")).char_list().map(as_quoted).join("")
+  expect refusal_under("time,load_kw,heat_kw,\" {heading.replace("\"", "\"\"")}\t\"")
+    == "generators: forecast.csv: the heading \"{shown}\" looks like a misspelled essential_kw\n"
+}
+
+test "a misspelled heading is quoted whole, with a code for what isn't plain" (ending: List<Char>)
+    with scenarios {
+  with_example(() => expect_whole_quote(ending))
+}
+
+test "each kind of character is shown at the end of a misspelled heading" with scenarios {
+  with_example(() => {
+    for byte in 0..256 { expect_whole_quote([Char(u8(byte))]) }
+    expect_whole_quote("\u{301}\u{200e}\u{202e}\u{2028}\u{3000}\u{e0001}\u{10ffff}".char_list())
+  })
+}
+
+test "no refusal hides a character of the heading that it's about" with scenarios {
+  name = each("time", "load_kw", "heat_kw", "essential_kw")
+  char = each('\u{feff}', '\u{200b}', '\u{a0}')
+  with_example(() => {
+    refusal = refusal_under(essential_header.replace(name, "{name}{char}"))
+    expect refusal.contains(name + as_quoted(char)) and refusal.bytes.is_ascii()
+  })
+}
+
 test "a machine that's stopped too near its maintenance to start again gets a warning"
     with scenarios {
   station =
