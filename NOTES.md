@@ -71,7 +71,9 @@
 - In a heading, a character is invisible if it's a control or format character, takes no room of its
   own (as a separately typed accent doesn't), is drawn as a blank, or is private or unassigned in
   Unicode. An ordinary space isn't, so `essen tial_kw` is a misspelling that's ignored.
-- If several headings look like a misspelled `essential_kw`, the first is quoted.
-- Other extra columns in the forecast are ignored, even one such as `esential_kw`. The station's
-  figure then holds in every hour.
+- If several headings look like a misspelled `essential_kw`, the first is quoted. A tab inside it
+  is printed as it is, and a direction mark by its code, such as `<U+200E>`.
+- The refusal for a missing column lists the headings that weren't used, with codes too. There a
+  control character or a direction mark is shown as in `\u{a}`.
+- If a column such as `esential_kw` is ignored, the station's figure holds in every hour.
 - `null` is refused for `essential_kw` and `trip_kw`, as it is for any other power figure.

@@ -51,7 +51,9 @@ short inside its last number can't be told from a whole one, and 110 kW may be r
 that begins with `essential`, in any case and once its invisible characters are left out, but isn't
 `essential_kw` is refused. Spaces and tabs at its ends don't count, and nor does a byte-order mark
 that begins the file. Other extra columns are ignored, even one such as `esential_kw`, and even if
-their headings are equal. Repeating one of the four that are read is refused.
+their headings are equal. Repeating one of the four that are read is refused. A refusal shows a
+control character in a heading by an escape, such as `\x0a`, and any other character outside ASCII
+by its code, such as `<U+FEFF>`.
 
 The **station** is JSON, with `reserve_kw`, `boiler_litres_per_kwh`, optionally `essential_kw`, and
 three `generators`:

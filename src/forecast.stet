@@ -21,12 +21,28 @@ pub type BadForecast =
   | misspelled(heading: Text)
   | repeated(heading: Text)
 
+// Shows what's outside ASCII by its code, since it may be invisible or look like something else.
+// Control characters are left for main, which escapes them in every message.
+fn with_codes(text: Str) -> Text {
+  var shown = ""
+  for char in text.chars {
+    if Int(char) < 0x80 or unicode.category(char) is :control {
+      shown.push_char(char)
+    } else {
+      shown.add("<U+{Int(char).hex(4).upper_ascii()}>")
+    }
+  }
+
+  shown
+}
+
 pub BadForecast is Shown {
   fn text(self) -> Text {
     match self {
       :empty => "the forecast has no hours"
       :out_of_step(time, previous) => "{time} isn't the hour after {previous}"
-      :misspelled(heading) => "the heading \"{heading}\" looks like a misspelled essential_kw"
+      :misspelled(heading) =>
+        "the heading \"{with_codes(heading)}\" looks like a misspelled essential_kw"
       :repeated(heading) => "more than one column has the heading {heading}"
     }
   }
@@ -56,7 +72,7 @@ fn check_headings(text: Str) {
   var reader = csv.reader(text, ',')
   if not reader.next() { return }
   if reader.row.first_where(is_misspelled) is some(heading) {
-    fail BadForecast.misspelled(heading.trim())
+    fail BadForecast.misspelled(heading.trim_chars(cell_padding))
   }
 
   for name in csv.column_names<Demand>() {
@@ -76,7 +92,11 @@ pub fn parse(text: Str) -> Forecast {
   }
 
   records = csv.RecordOptions { allow_missing: ["essential_kw"], trim_cells: true }
-  hours = csv.decode_with<Demand>(text, options, records: records)
+  hours = csv.decode_with<Demand>(text, options, records: records) catch csv.RecordError(e) {
+    // If a column is missing, the hint quotes the headings that weren't used.
+    fail csv.RecordError { ..e, hint: with_codes(e.hint) }
+  }
+
   if hours.is_empty() { fail BadForecast.empty }
 
   for row in 1..hours.size {
