@@ -1,11 +1,7 @@
 # Notes
 
 ## Open questions
-- Should a shortfall, or essential load at risk, be on the `--switches` sheet itself? The ticket
-  says that the sheet has nothing more, but rules 1 and 9 say that I'm told the amounts, which an
-  exit code can't do. So the sheet is just as the ticket has it, and the report's SHORTFALL and
-  AT RISK lists follow it on standard error, when there are any. They show on the terminal, but not
-  on a sheet that's sent to a file or a printer.
+None.
 
 ## Rules that must always hold
 1. In every hour the running generators cover the load plus the reserve, or I'm told by how much
