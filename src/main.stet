@@ -90,6 +90,8 @@ fn warn(warnings: Str) {
 }
 
 fn run(options: Options) -> Supply {
+  claim if succeeds { is_printed(result) }
+
   station = read_station(options.station)
   forecast = read_forecast(options.forecast)
   rules = Rules.of(station, forecast) catch e { fail bad_input("{options.station}: {e}") }
