@@ -611,9 +611,8 @@ proof fn stays_available(
   prove is_serviced(in_next, hour) == is_serviced(in_longer, count + hour)
   if hour > 0 {
     stays_available(report, next, longer, machine, hour - 1)
-  } else if not is_running(report, machine, count - 1) {
+  } else {
     serviced_when_due(in_longer, report.station.generators[machine], report.forecast[0].time, count)
-    prove is_serviced(in_longer, count) or has_room(in_longer, count)
   }
 }
 
