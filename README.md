@@ -235,11 +235,22 @@ src/station_rules.stet and src/wording.stet.
 - Its first two lines have the forecast's length and first hour, and the machines already running.
 - If an hour is short or at risk, the report's list of those hours goes to standard error.
 
+**The warnings**
+- Each job that's over when the forecast begins gets its line, and no other job does.
+- A machine gets the line for being left stopped exactly as said above, and the time is its next
+  hour of maintenance.
+- They're in the order that's given above, after the schedule and any lists. A run that's refused,
+  or can't write its schedule, has none.
+- If no machine is left stopped, and you obey the schedule and plan on from the hour after its last,
+  no hour is shorter or has more at risk than it would with one longer forecast. That takes the
+  station file to be the same, apart from bringing `running_for_hours` up to date.
+
 **The exit code**
 - 0 means that the report or the sheet was written, no hour is short and nothing is at risk.
 - 1 means that it was written, and some hour is short.
 - 4 means that it was written, no hour is short and some hour is at risk.
-- With `--switches`, 1 and 4 also mean that the lists were written to standard error.
+- 0, 1 and 4 also mean that any warnings were written to standard error. With `--switches`, 1 and 4
+  mean that the lists were too.
 - 3 means that writing failed.
 - 2 means that a file couldn't be read or parsed, or the station was refused as above. No schedule
   is printed.
@@ -249,9 +260,11 @@ These meanings leave out `--help`, a wrong command line and a missing main.forei
 ## Where the proofs stop
 
 These are only tested:
-- Reading and parsing the two files, refusing a misspelled heading, the command line, and the error
-  messages. If the `essential_kw` column is taken for an extra one and ignored, the report can say
-  that the essential load survives when your figures for it wouldn't.
+- Reading and parsing the two files, refusing a misspelled or repeated heading, the command line,
+  and the error messages. If the `essential_kw` column is taken for an extra one and ignored, the
+  report can say that the essential load survives when your figures for it wouldn't. Each of
+  Unicode's control, format, space and ignorable characters is tried at each place in that heading,
+  apart from an ordinary space between its letters.
 - The C code and its glue. The proofs take its figures for fuel and heat as they come. It's a
   stand-in, so both totals, and which schedule burns least, rest on its guess at how machines share
   a load.
@@ -269,4 +282,5 @@ has its own old switching and reads curves that bend. It tries every schedule of
 searches forward for forecasts of up to a week. Another model checks which of all the schedules of
 four hours are valid, and a script checks the rules against the printed schedule for a year. Each of
 those runs with and without an essential load. The sheet is compared with the report's rows for each
-of the first model's cases, and for the year with an essential load.
+of the first model's cases, and for the year with an essential load. That model gives the warnings
+too, and its stations are also planned in two parts, cut at every hour, and compared with one plan.
