@@ -42,8 +42,8 @@ None.
   and no other.
 - A run may go on past the end of the forecast, and its fuel there isn't counted. Maintenance after
   the end still rules out a start that's too near it.
-- A machine that's left stopped gets its warning whether or not it'll be needed, and even if it never
-  ran. If the schedule itself can't be written, the exit code is 3 and there are no warnings.
+- A machine that's left stopped gets its warning whether or not it'll be needed, and even if it
+  never ran. If the schedule itself can't be written, the exit code is 3 and there are no warnings.
 - A stopped machine may start again in the next hour, and there's no minimum load.
 - Running machines share the load in proportion to their ratings. Load above their total is shed,
   and burns no fuel.
