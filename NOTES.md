@@ -5,28 +5,25 @@ None.
 
 ## Rules that must always hold
 1. In every hour the running generators cover the load plus the reserve, or I'm told by how much
-   they fall short.
-2. I'm never left short in an hour that the generators could have covered, whatever it would save.
-3. No machine runs during its maintenance.
-4. No machine stops before its minimum running time, even one that was running before the forecast.
-5. I never burn more than a valid old schedule would, and I'm never handed an invalid one.
-6. Both fuel totals are counted the same way: running fuel, starting fuel and the boiler.
-7. A machine's word has `maint` in it in every printed hour of its maintenance, and in no other.
-8. If I start a machine at each `START`, and stop it at each `STOP` or `STOP/maint`, I run exactly
-   the schedule whose fuel is printed.
-9. In every hour the essential load survives the trip of any one running machine, or I'm told how
-   much would be lost.
-10. No essential load is left at risk that the generators could have protected, whatever it would
-    save.
-11. Trip cover never adds to a shortfall, and its printed cost is exactly the extra fuel that it
-    takes.
-12. If I do what the `--switches` sheet says, I run exactly the schedule that the report would
-    print.
-13. Going down the sheet, I never meet a stop before a start of the same hour.
-14. No invisible character gets my `essential_kw` column ignored: it's read, or it's refused.
-15. Unless I'm warned that a machine is left stopped, obeying a schedule never gives the next
+   they fall short. I'm never left short in an hour that they could have covered, whatever it would
+   save.
+2. In every hour the essential load survives the trip of any one running machine, or I'm told how
+   much would be lost. None is left at risk that the generators could have protected, whatever it
+   would save.
+3. No machine runs during its maintenance, or stops before its minimum running time, even one that
+   was running before the forecast.
+4. I never burn more than a valid old schedule would, and I'm never handed an invalid one.
+5. Both fuel totals are counted the same way: running fuel, starting fuel and the boiler.
+6. Trip cover never adds to a shortfall, and its printed cost is exactly the extra fuel that it
+   takes.
+7. If I start a machine at each `START`, and stop it at each `STOP` or `STOP/maint`, in the report
+   or on the sheet, I run exactly the schedule whose fuel the report prints.
+8. A machine's word has `maint` in it in every printed hour of its maintenance, and in no other.
+9. Going down the sheet, I never meet a stop before a start of the same hour.
+10. No invisible character gets my `essential_kw` column ignored: it's read, or it's refused.
+11. Unless I'm warned that a machine is left stopped, obeying a schedule never gives the next
     forecast more shortfall or risk than one longer forecast would have.
-16. Every maintenance job that's over before the forecast begins is named to me.
+12. Every maintenance job that's over before the forecast begins is named to me.
 
 ## Other rules
 - On a tie, the old schedule is kept. The search is exact, so a valid old one never burns less.
@@ -71,5 +68,11 @@ None.
   is printed as it is, and a direction mark by its code, such as `<U+200E>`.
 - The refusal for a missing column lists the headings that weren't used, with codes too. There a
   control character or a direction mark is shown as in `\u{a}`.
-- If a column such as `esential_kw` is ignored, the station's figure holds in every hour.
 - `null` is refused for `essential_kw` and `trip_kw`, as it is for any other power figure.
+- Between two sets of equal rating, the old module chooses by the station file's order, so the
+  printed saving depends on that order.
+- A forecast can lose its end unnoticed, if it's cut just before an `essential_kw` figure, or has
+  ditto marks (`"`) in its last two rows.
+- A heading such as `#essential_kw`, or an empty one, is ignored with its figures. The station's
+  figure then holds in every hour.
+- `"running_for_hours": 0` means running. A running machine named `-` reads as none on the sheet.
