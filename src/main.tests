@@ -13,22 +13,45 @@ const readme: [u8] = embed "../README.md"
 const header = "time,load_kw,heat_kw\n"
 const essential_header = "time,load_kw,heat_kw,essential_kw\n"
 
-fn with_example(scene: fn()) {
-  files: [(Str, [u8]); 2] = [("station.json", example_station), ("forecast.csv", example_forecast)]
+fn with_files(station_file: [u8], forecast_file: [u8], scene: fn()) {
+  files: [(Str, [u8]); 2] = [("station.json", station_file), ("forecast.csv", forecast_file)]
   scenarios.run(main, autostart: false, files: files, scene)
 }
 
-fn schedule() -> CommandResult { run_command("station.json forecast.csv") }
+fn with_example(scene: fn()) { with_files(example_station, example_forecast, scene) }
 
-fn sheet() -> CommandResult { run_command("--switches station.json forecast.csv") }
+fn run_report() -> CommandResult { run_command("station.json forecast.csv") }
+
+fn run_sheet() -> CommandResult { run_command("--switches station.json forecast.csv") }
 
 fn refused(message: Str) -> CommandResult {
   CommandResult { exit_code: 2, stderr: "generators: {message}\n" }
 }
 
+// Gentoo can keep its minimum time or its maintenance, but not both.
+fn refused_for_conflict() -> CommandResult {
+  refused(
+    "station.json: Gentoo is running, and its maintenance begins before its minimum time is up"
+      + ". Move the maintenance, or raise its running_for_hours to cut only this run short"
+  )
+}
+
+type Printout = report | sheet
+
+// The sheet is asked for twice, since `--switches` may come before or after the files.
+fn expect_result(printout: Printout, station: [u8], forecast: [u8], expected: CommandResult) {
+  with_files(station, forecast, () => match printout {
+    :report => expect run_report() == expected
+    :sheet => {
+      expect run_sheet() == expected
+      expect run_command("station.json forecast.csv --switches") == expected
+    }
+  })
+}
+
 test "the example is covered, on less fuel than the old module burns" with scenarios {
   with_example(() => {
-    result = schedule()
+    result = run_report()
     expect result.exit_code == 0 and result.stderr == ""
     expect result.stdout.lines().count(line => line.starts_with("2027-")) == 72
     expect result.stdout.contains("This schedule burns 18.97 L less.")
@@ -36,20 +59,16 @@ test "the example is covered, on less fuel than the old module burns" with scena
 }
 
 test "README.md's example of trip cover runs as shown" with scenarios {
-  with_example(() => {
-    write_file("station.json", trip_station)
-    write_file("forecast.csv", trip_forecast)
-    result = schedule()
+  with_files(trip_station, trip_forecast, () => {
+    result = run_report()
     expect result.exit_code == 4
     expect readme.contains("example/trip_forecast.csv\n\n```\n{result.stdout}```\n")
   })
 }
 
 test "README.md's example of the sheet runs as shown" with scenarios {
-  with_example(() => {
-    write_file("station.json", trip_station)
-    write_file("forecast.csv", trip_forecast)
-    result = sheet()
+  with_files(trip_station, trip_forecast, () => {
+    result = run_sheet()
     expect result.exit_code == 4
     expect readme.contains("example/trip_forecast.csv\n\n```\n{result.stdout}```\n")
     expect readme.contains("Here it's:\n\n```{result.stderr}```\n")
@@ -59,7 +78,7 @@ test "README.md's example of the sheet runs as shown" with scenarios {
 test "a shortfall is reported, and the exit code is 1" with scenarios {
   with_example(() => {
     write_file("forecast.csv", "{header}2027-06-21 18:00,310.1,0\n")
-    result = schedule()
+    result = run_report()
     expect result.exit_code == 1
     expect result.stdout.ends_with("2027-06-21 18:00  0.1 kW short, all of it reserve\n")
   })
@@ -69,7 +88,7 @@ test "load at risk gives the exit code 4, unless an hour is short" with scenario
   (load, exit_code): (Str, u8) = each(("310", 4), ("310.1", 1))
   with_example(() => {
     write_file("forecast.csv", "{essential_header}2027-06-21 18:00,{load},0,160.1\n")
-    result = schedule()
+    result = run_report()
     expect result.exit_code == exit_code
     expect result.stdout.ends_with("2027-06-21 18:00 for 1 hour  0.1 kW lost if Emperor trips\n")
   })
@@ -89,16 +108,13 @@ test "bad input is refused, with the name of its file" with scenarios {
     expect run_command("station.json x") == refused(`"x": no such file or folder`)
 
     write_file("forecast.csv", header)
-    expect schedule() == refused("forecast.csv: the forecast has no hours")
+    expect run_report() == refused("forecast.csv: the forecast has no hours")
 
     write_file("forecast.csv", "{header}2027-06-22 08:00,50,0\n")
-    expect schedule() == refused(
-      "station.json: Gentoo is running, and its maintenance begins before its minimum time is up"
-        + ". Move the maintenance, or raise its running_for_hours to cut only this run short"
-    )
+    expect run_report() == refused_for_conflict()
 
     write_file("station.json", "[]")
-    expect schedule() == refused("station.json: must be an object")
+    expect run_report() == refused("station.json: must be an object")
   })
 }
 
@@ -112,13 +128,13 @@ test "a wrong command line prints no schedule, and the exit code is 2" with scen
 test "a forecast that skips an hour is refused, with the hour" with scenarios {
   with_example(() => {
     write_file("forecast.csv", "{header}2027-06-21 18:00,50,0\n2027-06-21 20:00,50,0\n")
-    expect schedule()
+    expect run_report()
       == refused("forecast.csv: 2027-06-21 20:00 isn't the hour after 2027-06-21 18:00")
   })
 }
 
-// The next tests are the owner's cases, all on one day. They use the example's three machines, and
-// each of the first three arguments here is the further fields of one.
+// The example's three machines, stopped and with no maintenance. Each of the first three arguments
+// is the further fields of one.
 fn station_with(
   adelie: Str = "",
   gentoo: Str = "",
@@ -145,35 +161,20 @@ fn job(from: Str, until: Str) -> Text {
   ", \"maintenance\": [\{\"from\": \"2027-06-22 {from}\", \"until\": \"2027-06-22 {until}\"}]"
 }
 
-fn forecast_from(first_hour: Int, loads: [Int], heat: Int = 60) -> Text {
-  var text = "{header}"
+// It begins on 2027-06-22. With `essential`, which is each hour's cell, it has that column too.
+fn forecast_from(first_hour: Int, loads: [Int], heat: Int = 60, essential: [Str] = []) -> Text {
+  var text = "{if essential.is_empty() { header } else { essential_header }}"
   for row, load in loads {
-    text.add("2027-06-22 {(first_hour + row).zero_pad(2)}:00,{load},{heat}\n")
+    text.add("2027-06-22 {(first_hour + row).zero_pad(2)}:00,{load},{heat}")
+    text.add(if essential.is_empty() { "\n" } else { ",{essential[row]}\n" })
   }
 
   text
-}
-
-// Each hour is its load and its essential_kw cell.
-fn essential_forecast_from(first_hour: Int, hours: [(Int, Str)]) -> Text {
-  var text = "{essential_header}"
-  for row, (load, cell) in hours {
-    text.add("2027-06-22 {(first_hour + row).zero_pad(2)}:00,{load},60,{cell}\n")
-  }
-
-  text
-}
-
-fn expect_result(station_file: Str, forecast_file: Str, expected: CommandResult) {
-  with_example(() => {
-    write_file("station.json", station_file)
-    write_file("forecast.csv", forecast_file)
-    expect schedule() == expected
-  })
 }
 
 test "a one-hour job shows, though the machine ran up to it" with scenarios {
   station = station_with(gentoo: running_for(20) + job("09:00", "10:00"))
+  forecast = forecast_from(7, [70, 62, 45, 64, 70, 72, 75])
   stdout = """
     Hour              Load kW  Adelie  Gentoo      Emperor  Short kW  Engines L  Boiler L  Old module
     2027-06-22 07:00     70.0  -       run         -               -      19.96      0.00  Gentoo
@@ -193,14 +194,12 @@ test "a one-hour job shows, though the machine ran up to it" with scenarios {
     The load and the reserve are covered in every hour.
 
     """
-  expect_result(station, forecast_from(7, [70, 62, 45, 64, 70, 72, 75]), CommandResult {
-    exit_code: 0,
-    stdout,
-  })
+  expect_result(:report, station, forecast, CommandResult { exit_code: 0, stdout })
 }
 
 test "a longer job shows from its first hour" with scenarios {
   station = station_with(gentoo: running_for(20) + job("09:00", "12:00"))
+  forecast = forecast_from(8, [62, 75, 64, 70, 72])
   stdout = """
     Hour              Load kW  Adelie  Gentoo      Emperor  Short kW  Engines L  Boiler L  Old module
     2027-06-22 08:00     62.0  -       run         -               -      17.98      0.00  Gentoo
@@ -218,15 +217,13 @@ test "a longer job shows from its first hour" with scenarios {
     The load and the reserve are covered in every hour.
 
     """
-  expect_result(station, forecast_from(8, [62, 75, 64, 70, 72]), CommandResult {
-    exit_code: 0,
-    stdout,
-  })
+  expect_result(:report, station, forecast, CommandResult { exit_code: 0, stdout })
 }
 
 test "a job that began before the forecast stops a running machine in the first row"
     with scenarios {
   station = station_with(emperor: running_for(30) + job("06:00", "10:00"))
+  forecast = forecast_from(8, [70, 62, 66])
   stdout = """
     Hour              Load kW  Adelie  Gentoo  Emperor     Short kW  Engines L  Boiler L  Old module
     2027-06-22 08:00     70.0  -       START   STOP/maint         -      22.96      0.00  Gentoo
@@ -242,7 +239,7 @@ test "a job that began before the forecast stops a running machine in the first 
     The load and the reserve are covered in every hour.
 
     """
-  expect_result(station, forecast_from(8, [70, 62, 66]), CommandResult { exit_code: 0, stdout })
+  expect_result(:report, station, forecast, CommandResult { exit_code: 0, stdout })
 }
 
 test "two machines stop for maintenance at once, and leave that hour short" with scenarios {
@@ -250,6 +247,7 @@ test "two machines stop for maintenance at once, and leave that hour short" with
     adelie: running_for(5) + job("09:00", "10:00"),
     gentoo: running_for(20) + job("09:00", "11:00"),
   )
+  forecast = forecast_from(8, [270, 165, 120, 100])
   stdout = """
     Hour              Load kW  Adelie      Gentoo      Emperor  Short kW  Engines L  Boiler L  Old module
     2027-06-22 08:00    270.0  run         run         START           -      81.91      0.00  Adelie+Gentoo+Emperor
@@ -267,15 +265,13 @@ test "two machines stop for maintenance at once, and leave that hour short" with
     2027-06-22 09:00  15.0 kW short, 5.0 kW of it load that must be shed
 
     """
-  expect_result(station, forecast_from(8, [270, 165, 120, 100]), CommandResult {
-    exit_code: 1,
-    stdout,
-  })
+  expect_result(:report, station, forecast, CommandResult { exit_code: 1, stdout })
 }
 
 test "a stop before a job is a plain STOP, and widens no column" with scenarios {
   station =
     station_with(adelie: job("08:00", "09:00"), gentoo: running_for(20) + job("09:00", "11:00"))
+  forecast = forecast_from(7, [62, 120, 125, 130])
   stdout = """
     Hour              Load kW  Adelie  Gentoo  Emperor  Short kW  Engines L  Boiler L  Old module
     2027-06-22 07:00     62.0  -       run     -               -      17.98      0.00  Gentoo
@@ -292,14 +288,12 @@ test "a stop before a job is a plain STOP, and widens no column" with scenarios 
     The load and the reserve are covered in every hour.
 
     """
-  expect_result(station, forecast_from(7, [62, 120, 125, 130]), CommandResult {
-    exit_code: 0,
-    stdout,
-  })
+  expect_result(:report, station, forecast, CommandResult { exit_code: 0, stdout })
 }
 
 test "a forecast with no final line break is accepted" with scenarios {
   station = station_with(gentoo: running_for(20) + job("09:00", "10:00"))
+  forecast = forecast_from(7, [70, 62]).trim_suffix("\n")
   stdout = """
     Hour              Load kW  Adelie  Gentoo  Emperor  Short kW  Engines L  Boiler L  Old module
     2027-06-22 07:00     70.0  -       run     -               -      19.96      0.00  Gentoo
@@ -314,22 +308,12 @@ test "a forecast with no final line break is accepted" with scenarios {
     The load and the reserve are covered in every hour.
 
     """
-  expect_result(station, forecast_from(7, [70, 62]).trim_suffix("\n"), CommandResult {
-    exit_code: 0,
-    stdout,
-  })
+  expect_result(:report, station, forecast, CommandResult { exit_code: 0, stdout })
 }
 
 test "maintenance inside the minimum time is refused, even after the forecast ends" with scenarios {
   station = station_with(gentoo: running_for(0) + job("09:00", "10:00"))
-  expect_result(
-    station,
-    forecast_from(6, [70, 62]),
-    refused(
-      "station.json: Gentoo is running, and its maintenance begins before its minimum time is up"
-        + ". Move the maintenance, or raise its running_for_hours to cut only this run short"
-    ),
-  )
+  expect_result(:report, station, forecast_from(6, [70, 62]), refused_for_conflict())
 }
 
 test "a second machine runs all night for the station's essential load" with scenarios {
@@ -354,13 +338,12 @@ test "a second machine runs all night for the station's essential load" with sce
     The essential load survives a trip in every hour.
 
     """
-  expect_result(station, forecast, CommandResult { exit_code: 0, stdout })
+  expect_result(:report, station, forecast, CommandResult { exit_code: 0, stdout })
 }
 
 test "an hour's own figure replaces the station's, even if it's 0" with scenarios {
   station = station_with(gentoo: running_for(20), essential_kw: 20)
-  forecast =
-    essential_forecast_from(7, [(70, "0"), (72, "45"), (75, "0"), (74, "0"), (68, "0"), (58, "0")])
+  forecast = forecast_from(7, [70, 72, 75, 74, 68, 58], essential: ["0", "45", "0", "0", "0", "0"])
   stdout = """
     Hour              Load kW  Adelie  Gentoo  Emperor  Short kW  Essential kW  At risk kW  Engines L  Boiler L  Old module
     2027-06-22 07:00     70.0  -       run     -               -             -           -      19.96      0.00  Gentoo
@@ -382,7 +365,7 @@ test "an hour's own figure replaces the station's, even if it's 0" with scenario
     The essential load survives a trip in every hour.
 
     """
-  expect_result(station, forecast, CommandResult { exit_code: 0, stdout })
+  expect_result(:report, station, forecast, CommandResult { exit_code: 0, stdout })
 }
 
 test "maintenance leaves load at risk, and an empty cell keeps the station's figure"
@@ -392,15 +375,8 @@ test "maintenance leaves load at risk, and an empty cell keeps the station's fig
     emperor: running_for(20),
     essential_kw: 80,
   )
-  forecast = essential_forecast_from(8, [
-    (110, ""),
-    (105, ""),
-    (100, ""),
-    (70, ""),
-    (96, ""),
-    (98, ""),
-    (55, "90"),
-  ])
+  forecast =
+    forecast_from(8, [110, 105, 100, 70, 96, 98, 55], essential: ["", "", "", "", "", "", "90"])
   stdout = """
     Hour              Load kW  Adelie  Gentoo      Emperor  Short kW  Essential kW  At risk kW  Engines L  Boiler L  Old module
     2027-06-22 08:00    110.0  -       run         run             -          80.0           -      34.01      0.00  Adelie+Gentoo
@@ -426,7 +402,7 @@ test "maintenance leaves load at risk, and an empty cell keeps the station's fig
     2027-06-22 12:00 for 1 hour  20.0 kW lost if Emperor trips
 
     """
-  expect_result(station, forecast, CommandResult { exit_code: 4, stdout })
+  expect_result(:report, station, forecast, CommandResult { exit_code: 4, stdout })
 }
 
 test "trip_kw may be above or below the rating, and the first of equals is the worst trip"
@@ -437,7 +413,7 @@ test "trip_kw may be above or below the rating, and the first of equals is the w
     emperor: trip_kw(100),
     essential_kw: 64,
   )
-  forecast = essential_forecast_from(8, [(80, ""), (85, "66"), (190, "170"), (82, "")])
+  forecast = forecast_from(8, [80, 85, 190, 82], essential: ["", "66", "170", ""])
   stdout = """
     Hour              Load kW  Adelie  Gentoo  Emperor  Short kW  Essential kW  At risk kW  Engines L  Boiler L  Old module
     2027-06-22 08:00     80.0  START   run     -               -          64.0           -      25.90      0.00  Gentoo
@@ -458,7 +434,7 @@ test "trip_kw may be above or below the rating, and the first of equals is the w
     2027-06-22 10:00 for 1 hour  4.0 kW lost if Gentoo trips
 
     """
-  expect_result(station, forecast, CommandResult { exit_code: 4, stdout })
+  expect_result(:report, station, forecast, CommandResult { exit_code: 4, stdout })
 }
 
 test "a shortfall and load at risk are both listed, and the exit code is 1" with scenarios {
@@ -496,7 +472,7 @@ test "a shortfall and load at risk are both listed, and the exit code is 1" with
     2027-06-22 11:00 for 2 hours  35.0 kW lost if Emperor trips
 
     """
-  expect_result(station, forecast, CommandResult { exit_code: 1, stdout })
+  expect_result(:report, station, forecast, CommandResult { exit_code: 1, stdout })
 }
 
 test "trip cover may cost nothing, and the old schedule is then kept" with scenarios {
@@ -520,12 +496,12 @@ test "trip cover may cost nothing, and the old schedule is then kept" with scena
     The essential load survives a trip in every hour.
 
     """
-  expect_result(station, forecast, CommandResult { exit_code: 0, stdout })
+  expect_result(:report, station, forecast, CommandResult { exit_code: 0, stdout })
 }
 
 test "if every hour's figure is 0, the report says nothing of trips" with scenarios {
   station = station_with(adelie: trip_kw(66), gentoo: running_for(20), essential_kw: 35)
-  forecast = essential_forecast_from(7, [(70, "0"), (62, "0")])
+  forecast = forecast_from(7, [70, 62], essential: ["0", "0"])
   stdout = """
     Hour              Load kW  Adelie  Gentoo  Emperor  Short kW  Engines L  Boiler L  Old module
     2027-06-22 07:00     70.0  -       run     -               -      19.96      0.00  Gentoo
@@ -540,33 +516,24 @@ test "if every hour's figure is 0, the report says nothing of trips" with scenar
     The load and the reserve are covered in every hour.
 
     """
-  expect_result(station, forecast, CommandResult { exit_code: 0, stdout })
+  expect_result(:report, station, forecast, CommandResult { exit_code: 0, stdout })
 }
 
 test "a negative essential figure is refused, with its column" with scenarios {
-  with_example(() => {
-    write_file("station.json", station_with(gentoo: running_for(20), essential_kw: 35))
-    write_file("forecast.csv", essential_forecast_from(7, [(70, ""), (62, "-5")]))
-    result = schedule()
+  station = station_with(gentoo: running_for(20), essential_kw: 35)
+  with_files(station, forecast_from(7, [70, 62], essential: ["", "-5"]), () => {
+    result = run_report()
     expect result.exit_code == 2 and result.stdout == "" and result.stderr.contains("essential_kw")
   })
 }
 
 test "a misspelled essential_kw heading is refused, and quoted" with scenarios {
   expect_result(
+    :report,
     station_with(gentoo: running_for(20)),
     "time,load_kw,heat_kw,Essential kW\n2027-06-22 09:00,81,60,50\n",
     refused(`forecast.csv: the heading "Essential kW" looks like a misspelled essential_kw`),
   )
-}
-
-fn expect_sheet(station_file: Str, forecast_file: Str, expected: CommandResult) {
-  with_example(() => {
-    write_file("station.json", station_file)
-    write_file("forecast.csv", forecast_file)
-    expect sheet() == expected
-    expect run_command("station.json forecast.csv --switches") == expected
-  })
 }
 
 test "the sheet has a relief's start before the stop for maintenance" with scenarios {
@@ -580,7 +547,7 @@ test "the sheet has a relief's start before the stop for maintenance" with scena
     2027-06-22 09:00  STOP/maint Gentoo
 
     """
-  expect_sheet(station, forecast, CommandResult { exit_code: 0, stdout })
+  expect_result(:sheet, station, forecast, CommandResult { exit_code: 0, stdout })
 }
 
 test "the sheet goes on past midnight, and a machine may start twice" with scenarios {
@@ -606,7 +573,7 @@ test "the sheet goes on past midnight, and a machine may start twice" with scena
     2027-06-22 01:00  STOP Gentoo
 
     """
-  expect_sheet(station, forecast, CommandResult { exit_code: 0, stdout })
+  expect_result(:sheet, station, forecast, CommandResult { exit_code: 0, stdout })
 }
 
 test "a sheet for one hour has no starts or stops" with scenarios {
@@ -619,12 +586,12 @@ test "a sheet for one hour has no starts or stops" with scenarios {
     No starts or stops.
 
     """
-  expect_sheet(station, forecast, CommandResult { exit_code: 0, stdout })
+  expect_result(:sheet, station, forecast, CommandResult { exit_code: 0, stdout })
 }
 
 test "the sheet has trip cover's starts, with nothing running before" with scenarios {
   station = station_with(essential_kw: 35)
-  forecast = essential_forecast_from(1, [(46, ""), (44, ""), (52, ""), (70, "0"), (72, "0")])
+  forecast = forecast_from(1, [46, 44, 52, 70, 72], essential: ["", "", "", "0", "0"])
   stdout = """
     Switching for 5 hours from 2027-06-22 01:00
     Already running: -
@@ -634,7 +601,7 @@ test "the sheet has trip cover's starts, with nothing running before" with scena
     2027-06-22 04:00  STOP Adelie
 
     """
-  expect_sheet(station, forecast, CommandResult { exit_code: 0, stdout })
+  expect_result(:sheet, station, forecast, CommandResult { exit_code: 0, stdout })
 }
 
 test "the sheet has both kinds of stop in its first hour, after the start" with scenarios {
@@ -649,7 +616,7 @@ test "the sheet has both kinds of stop in its first hour, after the start" with 
     2027-06-22 09:00  STOP/maint Gentoo
 
     """
-  expect_sheet(station, forecast, CommandResult { exit_code: 0, stdout })
+  expect_result(:sheet, station, forecast, CommandResult { exit_code: 0, stdout })
 }
 
 test "a heading with essential inside it is still ignored" with scenarios {
@@ -663,22 +630,21 @@ test "a heading with essential inside it is still ignored" with scenarios {
     No starts or stops.
 
     """
-  expect_sheet(station, forecast, CommandResult { exit_code: 0, stdout })
+  expect_result(:sheet, station, forecast, CommandResult { exit_code: 0, stdout })
 }
 
 test "a station that's refused gets no sheet" with scenarios {
-  expect_sheet(
+  expect_result(
+    :sheet,
     station_with(gentoo: running_for(1) + job("09:00", "15:00")),
     forecast_from(8, [80, 80]),
-    refused(
-      "station.json: Gentoo is running, and its maintenance begins before its minimum time is up"
-        + ". Move the maintenance, or raise its running_for_hours to cut only this run short"
-    ),
+    refused_for_conflict(),
   )
 }
 
 test "a misspelled essential_kw heading gets no sheet" with scenarios {
-  expect_sheet(
+  expect_result(
+    :sheet,
     station_with(gentoo: running_for(20)),
     "time,load_kw,heat_kw, ESSENTIAL_KW \n2027-06-22 09:00,81,60,50\n",
     refused(`forecast.csv: the heading "ESSENTIAL_KW" looks like a misspelled essential_kw`),
@@ -713,9 +679,10 @@ test "a shortfall and load at risk stay off the sheet, and are told on standard 
     2027-06-22 09:00  START Emperor
 
     """
-  expect_sheet(
+  expect_result(
+    :sheet,
     station_with(adelie: running_for(9), gentoo: running_for(9)),
-    essential_forecast_from(9, [(load, essential)]),
+    forecast_from(9, [load], essential: [essential]),
     CommandResult { exit_code, stdout, stderr },
   )
 }
@@ -727,11 +694,9 @@ fn trip_forecast_under(heading: Str) -> Text {
 
 test "an invisible character before essential_kw is refused" with scenarios {
   invisible = each("\u{feff}", "\u{200b}")
-  with_example(() => {
-    write_file("station.json", trip_station)
-    write_file("forecast.csv", trip_forecast_under("{invisible}essential_kw"))
-    result = schedule()
-    expect result.exit_code == 2 and result.stdout == "" and sheet() == result
+  with_files(trip_station, trip_forecast_under("{invisible}essential_kw"), () => {
+    result = run_report()
+    expect result.exit_code == 2 and result.stdout == "" and run_sheet() == result
     expect result.stderr.contains("looks like a misspelled essential_kw")
   })
 }
@@ -743,10 +708,9 @@ test "a refusal shows what's wrong with a heading that looks right" with scenari
     ("\u{200b}essential_kw", "<U+200B>essential_kw"),
     (" \tessential_kw\u{a0} ", "essential_kw<U+00A0>"),
   )
-  station = trip_station.utf8_lossy()
   expected = refused("forecast.csv: the heading \"{shown}\" looks like a misspelled essential_kw")
-  expect_result(station, trip_forecast_under(heading), expected)
-  expect_sheet(station, trip_forecast_under(heading), expected)
+  expect_result(:report, trip_station, trip_forecast_under(heading), expected)
+  expect_result(:sheet, trip_station, trip_forecast_under(heading), expected)
 }
 
 fn as_quoted(char: Char) -> Text {
@@ -761,7 +725,7 @@ fn as_quoted(char: Char) -> Text {
 
 fn refusal_under(headings: Str) -> Text {
   write_file("forecast.csv", "{headings}\n")
-  result = schedule()
+  result = run_report()
   expect result.exit_code == 2 and result.stdout == ""
   result.stderr
 }
@@ -809,7 +773,11 @@ test "a machine that's stopped too near its maintenance to start again gets a wa
     """
   stderr = "Warning: Emperor is left stopped, and can't start before its maintenance at "
     + "2027-06-22 12:00. Plan past that hour.\n"
-  expect_sheet(station, forecast_from(3, [80; 5]), CommandResult { exit_code: 0, stdout, stderr })
+  expect_result(:sheet, station, forecast_from(3, [80; 5]), CommandResult {
+    exit_code: 0,
+    stdout,
+    stderr,
+  })
 }
 
 test "a job with last year's date gets a warning" with scenarios {
@@ -837,7 +805,7 @@ test "a job with last year's date gets a warning" with scenarios {
     """
   stderr =
     "Warning: Gentoo's maintenance from 2026-06-22 09:00 until 2026-06-22 15:00 is already over.\n"
-  expect_result(station, trip_forecast.utf8_lossy(), CommandResult { exit_code: 0, stdout, stderr })
+  expect_result(:report, station, trip_forecast, CommandResult { exit_code: 0, stdout, stderr })
 }
 
 test "a job that ends as the forecast begins is over, and a minimum time that just fits is fine"
@@ -869,7 +837,11 @@ test "a job that ends as the forecast begins is over, and a minimum time that ju
     Warning: Emperor is left stopped, and can't start before its maintenance at 2027-06-22 13:00. Plan past that hour.
 
     """
-  expect_result(station, forecast_from(3, [80; 5]), CommandResult { exit_code: 0, stdout, stderr })
+  expect_result(:report, station, forecast_from(3, [80; 5]), CommandResult {
+    exit_code: 0,
+    stdout,
+    stderr,
+  })
 }
 
 // The trip example's forecast, with more on the end of its headings and of each row.
@@ -884,18 +856,17 @@ fn trip_forecast_with(headings: Str, cells: Str) -> Text {
 
 test "extra columns with equal headings change nothing" with scenarios {
   (headings, cells) = each((",note,note", ",a,b"), (", , ", ", , "), (",note,note, , ", ",a,b, , "))
-  with_example(() => {
-    write_file("station.json", trip_station)
-    write_file("forecast.csv", trip_forecast)
-    expected = (schedule(), sheet())
+  with_files(trip_station, trip_forecast, () => {
+    expected = (run_report(), run_sheet())
     write_file("forecast.csv", "\u{feff}" + trip_forecast_with(headings, cells))
-    expect (schedule(), sheet()) == expected
+    expect (run_report(), run_sheet()) == expected
   })
 }
 
 test "a repeated heat_kw is refused, and named" with scenarios {
   expect_result(
-    trip_station.utf8_lossy(),
+    :report,
+    trip_station,
     trip_forecast_with(",heat_kw", ",5"),
     refused("forecast.csv: more than one column has the heading heat_kw"),
   )
@@ -916,7 +887,7 @@ test "--help explains --switches" with scenarios {
 fn schedule_for(world: World) -> CommandResult {
   write_file("station.json", world.station_file())
   write_file("forecast.csv", world.forecast_file())
-  schedule()
+  run_report()
 }
 
 fn read_schedule(world: World, stdout: Str) -> List<Int> {
@@ -1092,7 +1063,7 @@ fn expect_right_report(world: World, tries_all: Bool) -> List<Outcome> {
   best = world.best_score(tries_all) else {
     expect result.exit_code == 2 and result.stdout == ""
     expect result.stderr.contains("its maintenance begins before its minimum time is up")
-    expect sheet() == result
+    expect run_sheet() == result
     return [:refused]
   }
 
@@ -1156,7 +1127,7 @@ fn expect_right_report(world: World, tries_all: Bool) -> List<Outcome> {
   printed = result.stdout.lines().map(line => line.cut_text(": at ").0.words().list().join(" "))
   expect printed == expected
 
-  expect sheet() == CommandResult {
+  expect run_sheet() == CommandResult {
     exit_code,
     stdout: world.sheet_from(result.stdout),
     stderr: lists_from(result.stdout) + result.stderr,
@@ -1249,7 +1220,7 @@ fn schedule_as_advised(take world: World) -> List<Int> {
   write_file("forecast.csv", world.forecast_file())
   loop {
     write_file("station.json", world.station_file())
-    result = schedule()
+    result = run_report()
     if result.exit_code != 2 { return read_schedule(world, result.stdout) }
 
     number = names.find_where(name => result.stderr.contains(name)) else panic("{result.stderr}")
