@@ -17,7 +17,7 @@ import ./rules { Rules }
 import ./station { Station }
 import ./station_rules { is_impossible }
 import ./thresholds { is_replay, old_schedule }
-import ./wording { has_essential_load, is_consistent, is_covered, is_protected }
+import ./wording { has_essential_load, is_consistent, is_never_at_risk, is_never_short }
 
 // Schedules the station's three generators across a forecast.
 data Options {
@@ -115,9 +115,9 @@ spec fn wants_sheet() -> Bool {
 
 spec fn is_supply_of(report: Report, supply: Supply) -> Bool {
   match supply {
-    :safe => is_covered(report) and is_protected(report)
-    :short => not is_covered(report)
-    :at_risk => is_covered(report) and not is_protected(report)
+    :safe => is_never_short(report) and is_never_at_risk(report)
+    :short => not is_never_short(report)
+    :at_risk => is_never_short(report) and not is_never_at_risk(report)
   }
 }
 

@@ -940,7 +940,7 @@ fn World.totals(self, sets: [Int]) -> [Int; 4] {
   ]
 }
 
-fn World.cover_lines(self, chosen: [Int]) -> List<Text> {
+fn World.shortfall_lines(self, chosen: [Int]) -> List<Text> {
   var lines = List<Text>()
   for hour, set in chosen {
     if @lack(hour, set) == 0 { continue }
@@ -1048,13 +1048,13 @@ type Outcome =
   | old_burns_more
   | old_invalid
   | short
-  | covered
+  | never_short
   | stop_for_job
-  | protected
+  | never_at_risk
   | at_risk_alone
   | at_risk_and_short
-  | cover_is_free
-  | cover_costs_fuel
+  | trip_cover_is_free
+  | trip_cover_costs_fuel
   | left_stopped
   | past_job
 
@@ -1073,14 +1073,14 @@ fn expect_right_report(world: World, tries_all: Bool) -> List<Outcome> {
   expect world.score(chosen) == best
   expect result.stderr == world.warnings(chosen)
 
-  previous = world.old_schedule()
-  saving = world.totals(previous)[3] - best.fuel
+  old_sets = world.old_schedule()
+  saving = world.totals(old_sets)[3] - best.fuel
   comparison =
     "This schedule burns {litres_text(saving.abs())} L {if saving < 0 { "more" } else { "less" }}."
-  (outcome, verdict): (Outcome, Text) = if world.score(previous) == best {
-    expect chosen == previous
+  (outcome, verdict): (Outcome, Text) = if world.score(old_sets) == best {
+    expect chosen == old_sets
     (:old_kept, "The old schedule is kept: it's valid, and the search found none that burns less.")
-  } else if world.score(previous) is some(old_score)
+  } else if world.score(old_sets) is some(old_score)
       and old_score.lack == best.lack
       and old_score.risk == best.risk {
     (:old_burns_more, "{comparison} The old one is valid too.")
@@ -1092,29 +1092,31 @@ fn expect_right_report(world: World, tries_all: Bool) -> List<Outcome> {
   var expected: List<Text> = [
     "Hour Load kW {names.join(" ")} Short kW{trip_columns} Engines L Boiler L Old module",
   ]
-  for hour, old_set in previous { expected.push(world.hourly_line(chosen, old_set, hour)) }
+  for hour, old_set in old_sets { expected.push(world.hourly_line(chosen, old_set, hour)) }
   expected.append([
     "",
     "Fuel in litres Running Starting Boiler Total",
     "This schedule {world.totals(chosen).map(litres_text).join(" ")}",
-    "Old module {world.totals(previous).map(litres_text).join(" ")}",
+    "Old module {world.totals(old_sets).map(litres_text).join(" ")}",
     "",
     verdict,
     "",
   ])
-  expected.append(world.cover_lines(chosen))
+  expected.append(world.shortfall_lines(chosen))
 
-  var outcomes: List<Outcome> = [outcome, if best.lack > 0 { :short } else { :covered }]
+  var outcomes: List<Outcome> = [outcome, if best.lack > 0 { :short } else { :never_short }]
   if world.has_essential() {
-    carefree = world.without_essential_load().best_score(tries_all) else panic("it has fewer rules")
-    expect carefree.lack == best.lack
-    expected.append(["", "Trip cover costs {litres_text(best.fuel - carefree.fuel)} L."])
+    ignoring_trips = world.ignoring_trips().best_score(tries_all) else panic("it has fewer rules")
+    expect ignoring_trips.lack == best.lack
+    expected.append(["", "Trip cover costs {litres_text(best.fuel - ignoring_trips.fuel)} L."])
     expected.append(world.risk_lines(chosen))
 
-    outcomes.push(if best.fuel > carefree.fuel { :cover_costs_fuel } else { :cover_is_free })
+    outcomes.push(
+      if best.fuel > ignoring_trips.fuel { :trip_cover_costs_fuel } else { :trip_cover_is_free }
+    )
     outcomes.push(
       if best.risk == 0 {
-        :protected
+        :never_at_risk
       } else if best.lack > 0 {
         :at_risk_and_short
       } else {

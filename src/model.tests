@@ -126,7 +126,7 @@ pub fn World.risk(self, hour: Int, set: Int) -> Int {
   max(@essential_load(hour) - @trips(set)[1..].sum(number => @engines[number].holds()), 0)
 }
 
-pub fn World.without_essential_load(self) -> World {
+pub fn World.ignoring_trips(self) -> World {
   World { ..self, essential: none, hours: @hours.map(hour => Hour { ..hour, essential: none }) }
 }
 

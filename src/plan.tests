@@ -7,13 +7,13 @@ import ./station { Generator, Station }
 import ./units { Kw, Litres }
 
 // Any one machine is enough for these two hours, and they all burn the same.
-fn decide(proposed: [Lineup], previous: [Lineup]) -> (List<Lineup>, Verdict) {
+fn decide(proposed: [Lineup], old_lineups: [Lineup]) -> (List<Lineup>, Verdict) {
   var station = plain_station()
   station.generators[2].min_run_hours = 2
   forecast = forecast_of([50, 50])
   rules = Rules.of(station, forecast)
   table = FuelTable.of(station, forecast)
-  plan = choose(rules, Schedule.of(rules, table, proposed), Schedule.of(rules, table, previous))
+  plan = choose(rules, Schedule.of(rules, table, proposed), Schedule.of(rules, table, old_lineups))
   (plan.chosen.lineups, plan.verdict)
 }
 
@@ -137,8 +137,8 @@ fn World.fuel(self, schedule: [Lineup]) -> Int {
 const every_schedule: List<[Lineup; 4]> =
   List.filled_by(4096, n => [n % 8, n / 8 % 8, n / 64 % 8, n / 512])
 
-// The schedules that the machines can do, and that no other of those betters in any hour's cover
-// or protection.
+// The schedules that the machines can do, and that no other of those betters in any hour's
+// shortfall or risk.
 fn World.valid_schedules(self) -> List<[Lineup; 4]> {
   possible = every_schedule.filter(schedule => every number in 0..3 {
     @machines[number].can_do(schedule.map(lineup => is_on(lineup, number)))
@@ -190,7 +190,7 @@ fn World.forecast(self) -> Forecast {
   })
 }
 
-fn expect_best_plan(world: World, previous: [Lineup; 4]) {
+fn expect_best_plan(world: World, old_lineups: [Lineup; 4]) {
   valid = world.valid_schedules()
   least_fuel = valid.map(schedule => world.fuel(schedule)).min() else {
     expect Rules.of(world.station(), world.forecast()) fails Conflict { .. }
@@ -200,30 +200,30 @@ fn expect_best_plan(world: World, previous: [Lineup; 4]) {
   rules = Rules.of(world.station(), world.forecast())
   expect every_schedule.filter(schedule => rules.first_breach(schedule) is none) == valid
 
-  plan = Plan.of(rules, FuelTable.of(world.station(), world.forecast()), previous)
+  plan = Plan.of(rules, FuelTable.of(world.station(), world.forecast()), old_lineups)
   expect valid.any(schedule => schedule[..] == plan.chosen.lineups[..])
   expect world.fuel(plan.chosen.lineups) == least_fuel
   expect plan.chosen.usage.total().units == least_fuel
-  expect plan.previous.usage.total().units == world.fuel(previous)
+  expect plan.old_schedule.usage.total().units == world.fuel(old_lineups)
   expect (plan.verdict is :old_is_kept)
-    == (valid.has(previous) and world.fuel(previous) == least_fuel)
+    == (valid.has(old_lineups) and world.fuel(old_lineups) == least_fuel)
 
   if world.hours.all(hour => min(hour.essential else world.essential, hour.load) == 0) {
-    expect plan.unprotected is none
+    expect plan.ignoring_trips is none
     return
   }
 
-  var carefree = World { ..world, essential: 0 }
-  for edit hour in carefree.hours { hour.essential = none }
-  expect plan.unprotected.map(schedule => schedule.usage.total().units)
-    == carefree.valid_schedules().map(schedule => world.fuel(schedule)).min()
+  var ignoring_trips = World { ..world, essential: 0 }
+  for edit hour in ignoring_trips.hours { hour.essential = none }
+  expect plan.ignoring_trips.map(schedule => schedule.usage.total().units)
+    == ignoring_trips.valid_schedules().map(schedule => world.fuel(schedule)).min()
 }
 
 test "the plan is the best of every schedule in a small world" (
   world: World,
-  previous: [Lineup; 4],
+  old_lineups: [Lineup; 4],
 ) {
-  expect_best_plan(world, previous)
+  expect_best_plan(world, old_lineups)
 }
 
 fn draw_figure(edit rng: random.Rng) -> Small? {
@@ -265,12 +265,12 @@ test "the plan is the best in 300 evenly drawn worlds, with and without an essen
       essential: 0,
     }
 
-    previous = every_schedule[rng.below(every_schedule.size)]
-    expect_best_plan(world, previous)
+    old_lineups = every_schedule[rng.below(every_schedule.size)]
+    expect_best_plan(world, old_lineups)
 
     world.essential = trip_rng.below(5)
     for edit hour in world.hours { hour.essential = draw_figure(edit trip_rng) }
     for edit machine in world.machines { machine.trip_size = draw_figure(edit trip_rng) }
-    expect_best_plan(world, previous)
+    expect_best_plan(world, old_lineups)
   }
 }

@@ -12,10 +12,10 @@ import ./station_rules { serviced_when_due }
 import ./units { ClockHour, Kw }
 import ./wording {
   are_hourly_rows, are_risks, are_shortfalls, are_switches, are_total_rows, cover_words,
-  has_essential_load, is_consistent, is_covered, is_left_stopped, is_next_maintenance, is_protected,
-  is_row_for, is_shortfall, is_switch, is_word_for, left_stopped_words, list_words, names_words,
-  past_job_words, past_jobs_words, protection_words, risk_words, sheet_words, shortfall_words,
-  switch_words, switching_words, trip_words,
+  has_essential_load, is_consistent, is_left_stopped, is_never_at_risk, is_never_short,
+  is_next_maintenance, is_row_for, is_shortfall, is_switch, is_word_for, left_stopped_words,
+  list_words, names_words, past_job_words, past_jobs_words, protection_words, risk_words,
+  sheet_words, shortfall_words, switch_words, switching_words, trip_words,
 }
 
 pub data Report {
@@ -32,7 +32,7 @@ pub data Shortfall { hour: Int, missing: Kw, shed: Kw }
 pub fn Report.shortfalls(self) -> List<Shortfall> {
   proved require is_consistent(self)
   claim are_shortfalls(self, result)
-  claim result.is_empty() == is_covered(self)
+  claim result.is_empty() == is_never_short(self)
 
   var shortfalls = List<Shortfall>()
   for hour, lineup in @plan.chosen.lineups {
@@ -56,7 +56,7 @@ pub data Risk { from: Int, until: Int, lost: Kw, worst_trip: Machine? }
 pub fn Report.risks(self) -> List<Risk> {
   proved require is_consistent(self)
   claim are_risks(self, result, @forecast.size)
-  claim result.is_empty() == is_protected(self)
+  claim result.is_empty() == is_never_at_risk(self)
 
   var risks = List<Risk>()
   for hour, lineup in @plan.chosen.lineups {
@@ -168,7 +168,7 @@ fn Report.hourly_row(self, hour: Size, shows_trips: Bool) -> List<Text> {
     row.append([kw_cell(@rules.essentials[hour]), kw_cell(@rules.at_risk(hour, lineup))])
   }
 
-  row.append(["{engines}", "{usage.boiler}", @names_in(@plan.previous.lineups[hour])])
+  row.append(["{engines}", "{usage.boiler}", @names_in(@plan.old_schedule.lineups[hour])])
   row
 }
 
@@ -206,7 +206,7 @@ fn Report.totals_table(self) -> Text {
   rows: List<List<Text>> = [
     ["Fuel in litres", "Running", "Starting", "Boiler", "Total"],
     totals_row("This schedule", @plan.chosen.usage),
-    totals_row("Old module", @plan.previous.usage),
+    totals_row("Old module", @plan.old_schedule.usage),
   ]
 
   unicode.format_table(rows, [:left, :right, :right, :right, :right])
@@ -225,7 +225,7 @@ fn Report.describe(self, breach: Breach) -> Text {
 }
 
 fn Report.verdict_line(self) -> Text {
-  saving = @plan.previous.usage.total() - @plan.chosen.usage.total()
+  saving = @plan.old_schedule.usage.total() - @plan.chosen.usage.total()
   comparison = "This schedule burns {saving.abs()} L {if saving < 0 { "more" } else { "less" }}."
   match @plan.verdict {
     :old_is_kept =>
@@ -290,8 +290,8 @@ fn Report.trip_section(self, risks: [Risk]) -> Text {
   proved require is_consistent(self)
   claim result == trip_words(self, risks)
 
-  unprotected = @plan.unprotected else return ""
-  cost = @plan.chosen.usage.total() - unprotected.usage.total()
+  ignoring_trips = @plan.ignoring_trips else return ""
+  cost = @plan.chosen.usage.total() - ignoring_trips.usage.total()
   "\nTrip cover costs {cost} L.\n" + @risk_lines(risks)
 }
 

@@ -6,7 +6,7 @@ import ./station { Name, Station }
 import ./station_rules { are_rules_of, is_impossible, is_trapped }
 import ./units { Kw, Power }
 import ./validity {
-  backup_of, commits, covers, is_available, is_still_owed, is_valid, is_valid_until, power_of,
+  backup_of, commits, is_available, is_still_owed, is_valid, is_valid_until, meets_need, power_of,
   started_lately, starts, treats_well,
 }
 
@@ -51,7 +51,8 @@ pub fn Rules.hour_count(self) -> Size { @needs.size }
 
 pub fn Rules.has_essential_load(self) -> Bool { @essentials.any(essential => essential > 0) }
 
-pub fn Rules.without_essential_load(self) -> Rules {
+// The same rules if no load were essential.
+pub fn Rules.ignoring_trips(self) -> Rules {
   Rules { ..self, essentials: List.filled<Power>(@hour_count(), 0) }
 }
 

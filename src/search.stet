@@ -13,7 +13,7 @@ import ./rules { Rules, is_flat_out }
 import ./station { MinHours }
 import ./units { Litres }
 import ./validity {
-  covers, flat_out_is_valid, has_room, is_serviced, is_still_owed, is_valid, protects, runs,
+  flat_out_is_valid, has_room, is_serviced, is_still_owed, is_valid, meets_need, protects, runs,
   started_lately, starts, treats_well,
 }
 

@@ -115,7 +115,7 @@ spec fn Stage.models(self, rules: Rules, table: FuelTable, hour: Int) -> Bool {
 }
 
 spec fn prices(fuel: Litres?, rules: Rules, burn: Burn, hour: Int, lineup: Lineup) -> Bool {
-  is_allowed = covers(rules, hour, lineup)
+  is_allowed = meets_need(rules, hour, lineup)
     and protects(rules, hour, lineup)
     and suits_hour(rules, hour, lineup, 0)
     and suits_hour(rules, hour, lineup, 1)
@@ -150,7 +150,8 @@ spec fn Search.reached(self, rules: Rules, done: [Lineup]) -> State {
   @state_after(done.size - 1, @reached(rules, done[..done.size - 1]), last)
 }
 
-spec fn is_sound_until(rules: Rules, schedule: [Lineup], hours: Int) -> Bool {
+// Unlike `is_valid_until`, this leaves out shortfalls and risk, which don't affect the state.
+spec fn keeps_machine_rules_until(rules: Rules, schedule: [Lineup], hours: Int) -> Bool {
   every hour in 0..hours {
     every machine in 0..machine_count { treats_well(rules, schedule, machine, hour) }
   }
@@ -165,7 +166,7 @@ proof fn state_counts_down(
   hour: Int,
 ) {
   require search.has_minimums_of(rules), 0 <= hour <= schedule.size
-  require is_sound_until(rules, schedule, hour)
+  require keeps_machine_rules_until(rules, schedule, hour)
   decreases hour
 
   spec held = search.reached(rules, schedule[..hour])[machine]
@@ -198,7 +199,7 @@ proof fn change_is_the_rule(
   require search.has_minimums_of(rules),
     0 <= hour < schedule.size,
     schedule.size == search.stages.size
-  require is_sound_until(rules, schedule, hour)
+  require keeps_machine_rules_until(rules, schedule, hour)
 
   spec held = search.reached(rules, schedule[..hour])[machine]
   claim (held > 0) == runs(rules, schedule, machine, hour - 1)
@@ -209,14 +210,15 @@ proof fn change_is_the_rule(
 
 spec fn is_valid_in(rules: Rules, schedule: [Lineup], hour: Int) -> Bool {
   0 <= hour < schedule.size
-    and covers(rules, hour, schedule[hour])
+    and meets_need(rules, hour, schedule[hour])
     and protects(rules, hour, schedule[hour])
     and treats_well(rules, schedule, 0, hour)
     and treats_well(rules, schedule, 1, hour)
     and treats_well(rules, schedule, 2, hour)
 }
 
-// After a sound beginning, the search allows a step exactly if the rules do, and at its true cost.
+// If no machine was mistreated before, the search allows a step exactly if the rules do, and at its
+// true cost.
 proof fn step_is_the_rule(
   search: Search,
   rules: Rules,
@@ -225,7 +227,7 @@ proof fn step_is_the_rule(
   hour: Int,
 ) {
   require search.models(rules, table), 0 <= hour < schedule.size, schedule.size == rules.needs.size
-  require is_sound_until(rules, schedule, hour)
+  require keeps_machine_rules_until(rules, schedule, hour)
 
   spec step = search.step(hour, search.reached(rules, schedule[..hour]), schedule[hour])
   claim (step is not none) == is_valid_in(rules, schedule, hour)
@@ -278,8 +280,8 @@ proof fn best_steps_are_best(
   require search.models(rules, table), schedule.size == rules.needs.size, 0 <= hour <= schedule.size
   require search.takes_best_steps(rules, schedule)
   decreases hour
-  claim is_sound_until(rules, schedule, hour)
-  claim every done in 0..hour { covers(rules, done, schedule[done]) }
+  claim keeps_machine_rules_until(rules, schedule, hour)
+  claim every done in 0..hour { meets_need(rules, done, schedule[done]) }
   claim every done in 0..hour { protects(rules, done, schedule[done]) }
   claim search.least(hour, search.reached(rules, schedule[..hour])) is some(rest)
     and search.least(0, search.reached(rules, [])) is some(whole)

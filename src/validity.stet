@@ -82,8 +82,8 @@ pub spec fn available_power(rules: Rules, hour: Int) -> Int {
   )
 }
 
-// The lineup covers the load and the reserve, or else gives all the power that's available.
-pub spec fn covers(rules: Rules, hour: Int, lineup: Lineup) -> Bool {
+// The lineup supplies the load and the reserve, or else all the power that's available.
+pub spec fn meets_need(rules: Rules, hour: Int, lineup: Lineup) -> Bool {
   0 <= hour < rules.needs.size
     and power_of(rules, lineup) >= min(rules.needs[hour].units, available_power(rules, hour))
 }
@@ -117,13 +117,13 @@ pub spec fn protects(rules: Rules, hour: Int, lineup: Lineup) -> Bool {
 }
 
 // It would be valid if no load were essential.
-pub spec fn is_valid_but_for_trips(rules: Rules, schedule: [Lineup]) -> Bool {
+pub spec fn is_valid_ignoring_trips(rules: Rules, schedule: [Lineup]) -> Bool {
   keeps_machine_rules(rules, schedule)
-    and every hour in 0..schedule.size { covers(rules, hour, schedule[hour]) }
+    and every hour in 0..schedule.size { meets_need(rules, hour, schedule[hour]) }
 }
 
 pub spec fn is_valid(rules: Rules, schedule: [Lineup]) -> Bool {
-  is_valid_but_for_trips(rules, schedule)
+  is_valid_ignoring_trips(rules, schedule)
     and every hour in 0..schedule.size { protects(rules, hour, schedule[hour]) }
 }
 
@@ -136,16 +136,17 @@ pub spec fn commits(rules: Rules, schedule: [Lineup], hour: Int, fault: Fault) -
       starts(rules, schedule, machine, hour) and not has_room(rules.machines[machine], hour)
     :stops_too_soon(machine) =>
       not runs(rules, schedule, machine, hour) and not treats_well(rules, schedule, machine, hour)
-    :avoidable_shortfall => not covers(rules, hour, schedule[hour])
+    :avoidable_shortfall => not meets_need(rules, hour, schedule[hour])
     :avoidable_risk => not protects(rules, hour, schedule[hour])
-      and covers(rules, hour, schedule[hour])
+      and meets_need(rules, hour, schedule[hour])
       and every machine in 0..machine_count { treats_well(rules, schedule, machine, hour) }
   }
 }
 
+// The first `hours` hours keep every rule: the machines', the need and trip cover.
 pub spec fn is_valid_until(rules: Rules, schedule: [Lineup], hours: Int) -> Bool {
   hours <= schedule.size and every hour in 0..hours {
-    covers(rules, hour, schedule[hour])
+    meets_need(rules, hour, schedule[hour])
       and protects(rules, hour, schedule[hour])
       and every machine in 0..machine_count { treats_well(rules, schedule, machine, hour) }
   }
@@ -175,17 +176,17 @@ pub proof fn no_risk_is_avoidable(rules: Rules, valid: [Lineup], rival: [Lineup]
 pub proof fn trip_cover_adds_no_shortfall(
   rules: Rules,
   valid: [Lineup],
-  unprotected: [Lineup],
+  ignoring_trips: [Lineup],
   hour: Size,
 ) {
-  require is_valid(rules, valid), is_valid_but_for_trips(rules, unprotected), hour < valid.size
+  require is_valid(rules, valid), is_valid_ignoring_trips(rules, ignoring_trips), hour < valid.size
 
   spec need = rules.needs[hour].units
   claim max(need - power_of(rules, valid[hour]), 0)
-    == max(need - power_of(rules, unprotected[hour]), 0)
+    == max(need - power_of(rules, ignoring_trips[hour]), 0)
 
   runs_only_available(rules, valid, hour)
-  runs_only_available(rules, unprotected, hour)
+  runs_only_available(rules, ignoring_trips, hour)
 }
 
 pub proof fn runs_only_available(rules: Rules, schedule: [Lineup], hour: Int) {

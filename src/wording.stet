@@ -18,7 +18,7 @@ import ./validity { has_room, is_available, is_serviced, is_valid, runs_only_ava
 pub spec fn is_consistent(report: Report) -> Bool {
   are_rules_of(report.rules, report.station, report.forecast)
     and is_valid(report.rules, report.plan.chosen.lineups)
-    and (report.plan.unprotected is not none) == has_essential_load(report)
+    and (report.plan.ignoring_trips is not none) == has_essential_load(report)
 }
 
 spec fn is_running(report: Report, machine: Machine, hour: Int) -> Bool {
@@ -47,7 +47,7 @@ spec fn lack(report: Report, hour: Int) -> Int {
   overload(report, hour) + report.station.reserve_kw.units
 }
 
-pub spec fn is_covered(report: Report) -> Bool {
+pub spec fn is_never_short(report: Report) -> Bool {
   every hour in 0..report.forecast.size { lack(report, hour) <= 0 }
 }
 
@@ -128,7 +128,7 @@ spec fn at_risk(report: Report, hour: Int) -> Int {
   lost_if_trips(report, worst, hour)
 }
 
-pub spec fn is_protected(report: Report) -> Bool {
+pub spec fn is_never_at_risk(report: Report) -> Bool {
   every hour in 0..report.forecast.size { at_risk(report, hour) <= 0 }
 }
 
@@ -184,8 +184,8 @@ pub spec fn protection_words(report: Report, risks: [Risk]) -> [u8] {
 // The report's last section, with the blank line before it.
 pub spec fn trip_words(report: Report, risks: [Risk]) -> [u8] {
   if not has_essential_load(report) { return [] }
-  unprotected = report.plan.unprotected else return []
-  cost = report.plan.chosen.usage.exact_total() - unprotected.usage.exact_total()
+  ignoring_trips = report.plan.ignoring_trips else return []
+  cost = report.plan.chosen.usage.exact_total() - ignoring_trips.usage.exact_total()
   if not (Int.min_value() <= cost <= Int.max_value()) { return [] }
   "\nTrip cover costs {Litres.units(cost)} L.\n" + protection_words(report, risks)
 }
@@ -266,7 +266,7 @@ spec fn shows_usage(row: [Text], title: [u8], usage: Usage) -> Bool {
 pub spec fn are_total_rows(report: Report, rows: [List<Text>]) -> Bool {
   rows.size == 3
     and shows_usage(rows[1], "This schedule", report.plan.chosen.usage)
-    and shows_usage(rows[2], "Old module", report.plan.previous.usage)
+    and shows_usage(rows[2], "Old module", report.plan.old_schedule.usage)
 }
 
 spec fn is_switched(report: Report, machine: Machine, hour: Int) -> Bool {
@@ -350,8 +350,8 @@ pub spec fn sheet_words(report: Report, switches: [Switch]) -> [u8] {
 }
 
 pub spec fn list_words(report: Report, shortfalls: [Shortfall], risks: [Risk]) -> [u8] {
-  short = if is_covered(report) { [] } else { "\n" + cover_words(report, shortfalls) }
-  if is_protected(report) { short } else { short + "\n" + protection_words(report, risks) }
+  short = if is_never_short(report) { [] } else { "\n" + cover_words(report, shortfalls) }
+  if is_never_at_risk(report) { short } else { short + "\n" + protection_words(report, risks) }
 }
 
 pub spec fn past_job_words(report: Report, machine: Machine, job: Maintenance) -> [u8] {
