@@ -1,8 +1,7 @@
 // These tests run the real main on a simulated machine.
 import server/scenarios { CommandResult, run_command, start_command, write_file }
 import ./model {
-  Engine, Hour, World, draw_world, draw_world_with_trips, is_on, kw_text, litres_text, names,
-  time_text,
+  Engine, Hour, Solution, World, draw_world, draw_world_with_trips, is_on, lists_from, names,
 }
 
 const example_station: [u8] = embed "../example/station.json"
@@ -884,7 +883,7 @@ test "--help explains --switches" with scenarios {
 // words, as the technician would, has the model judge it, and expects the report that the model
 // would give. The sheet is then copied out of that report, as the technician used to do.
 
-fn schedule_for(world: World) -> CommandResult {
+fn run_report_on(world: World) -> CommandResult {
   write_file("station.json", world.station_file())
   write_file("forecast.csv", world.forecast_file())
   run_report()
@@ -895,151 +894,6 @@ fn read_schedule(world: World, stdout: Str) -> List<Int> {
     words = line.words().list()
     [0, 1, 2].sum(number => if words[3 + number] is "START" | "run" { 1 << number } else { 0 })
   })
-}
-
-fn World.set_before(self, sets: [Int], hour: Int) -> Int { sets.get(hour - 1) else @first_set() }
-
-fn World.has_essential(self) -> Bool {
-  any hour in 0..@hours.size { @essential_load(hour) > 0 }
-}
-
-fn kw_or_dash(tenths: Int) -> Text {
-  if tenths > 0 { kw_text(tenths) } else { "-" }
-}
-
-fn World.hourly_line(self, chosen: [Int], old_set: Int, hour: Int) -> Text {
-  before = @set_before(chosen, hour)
-  words = [0, 1, 2].map(number => match (is_on(before, number), is_on(chosen[hour], number)) {
-    (false, true) => "START"
-    (true, true) => "run"
-    (true, false) => if @engines[number].is_serviced(hour) { "STOP/maint" } else { "STOP" }
-    (false, false) => if @engines[number].is_serviced(hour) { "maint" } else { "-" }
-  })
-
-  var powers: List<Int> = [@lack(hour, chosen[hour])]
-  if @has_essential() {
-    powers.append([@essential_load(hour), @risk(hour, chosen[hour])])
-  }
-
-  cost = @cost(hour, before, chosen[hour])
-  old_names = [0, 1, 2].filter(number => is_on(old_set, number)).map(number => names[number])
-  "{time_text(hour)} {kw_text(@hours[hour].load)} {words.join(" ")} "
-    + "{powers.map(kw_or_dash).join(" ")} "
-    + "{litres_text(cost.running + cost.starting)} {litres_text(cost.boiler)} "
-    + "{if old_set == 0 { "-" } else { old_names.join("+") }}"
-}
-
-// The running, starting, boiler and total fuel.
-fn World.totals(self, sets: [Int]) -> [Int; 4] {
-  costs = List.filled_by(sets.size, hour => @cost(hour, @set_before(sets, hour), sets[hour]))
-  [
-    costs.sum(cost => cost.running),
-    costs.sum(cost => cost.starting),
-    costs.sum(cost => cost.boiler),
-    costs.sum(cost => cost.total()),
-  ]
-}
-
-fn World.shortfall_lines(self, chosen: [Int]) -> List<Text> {
-  var lines = List<Text>()
-  for hour, set in chosen {
-    if @lack(hour, set) == 0 { continue }
-    shed = @hours[hour].load - @capacity(set)
-    part = if shed > 0 {
-      "{kw_text(shed)} kW of it load that must be shed"
-    } else {
-      "all of it reserve"
-    }
-
-    lines.push("{time_text(hour)} {kw_text(@lack(hour, set))} kW short, {part}")
-  }
-
-  if lines.is_empty() {
-    return ["The load and the reserve are covered in every hour."]
-  }
-
-  lines.insert(
-    0,
-    "SHORTFALL in {lines.size.with_noun("hour")}, even with every machine running that may:",
-  )
-  lines
-}
-
-// What an hour's line would end with, or "" if nothing is at risk.
-fn World.loss(self, hour: Int, set: Int) -> Text {
-  if @risk(hour, set) == 0 { return "" }
-  cause =
-    @trips(set).first().map(number => "if {names[number]} trips") else "with no machine running"
-  "{kw_text(@risk(hour, set))} kW lost {cause}"
-}
-
-fn World.risk_lines(self, chosen: [Int]) -> List<Text> {
-  losses = List.filled_by(chosen.size, hour => @loss(hour, chosen[hour]))
-  hour_count = losses.count(loss => loss != "")
-  if hour_count == 0 { return ["The essential load survives a trip in every hour."] }
-
-  var lines: List<Text> = [
-    "AT RISK in {hour_count.with_noun("hour")}, even with every machine running that may:",
-  ]
-  for hour, loss in losses {
-    if loss == "" or (hour > 0 and losses[hour - 1] == loss) { continue }
-    length = losses[hour..].find_where(later => later != loss) else (losses.size - hour)
-    lines.push("{time_text(hour)} for {length.with_noun("hour")} {loss}")
-  }
-
-  lines
-}
-
-// Each of the report's rows gives its starts, and then its stops.
-fn World.sheet_from(self, report: Str) -> Text {
-  var lines = List<Text>()
-  for hour, row in report.lines()[1..@hours.size + 1] {
-    words = row.words().list()[3..6]
-    for deed in ["START", "STOP"] {
-      for number, word in words {
-        if word.starts_with(deed) { lines.push("{time_text(hour)}  {word} {names[number]}") }
-      }
-    }
-  }
-
-  running = [0, 1, 2].filter(number => is_on(@first_set(), number)).map(number => names[number])
-  """
-    Switching for {@hours.size.with_noun("hour")} from {time_text(0)}
-    Already running: {if running.is_empty() { "-" } else { running.join("+") }}
-
-    {if lines.is_empty() { "No starts or stops." } else { lines.join("\n") }}
-
-    """
-}
-
-// Each list runs from its heading to the next blank line, or to the end.
-fn lists_from(report: Str) -> Text {
-  var lists = ""
-  for heading in ["\nSHORTFALL in ", "\nAT RISK in "] {
-    (_, some(rest)) = report.cut_text(heading) else continue
-    lists.add("{heading}{rest.cut_text("\n\n").0.trim_end()}\n")
-  }
-
-  lists
-}
-
-fn World.warnings(self, chosen: [Int]) -> Text {
-  var lines = ""
-  for number, name in names {
-    for (from, until) in @engines[number].jobs {
-      if any hour in from..until { hour >= 0 } { continue }
-      lines.add("Warning: {name}'s maintenance from {time_text(from)} until {time_text(until)} ")
-      lines.add("is already over.\n")
-    }
-  }
-
-  for number, name in names {
-    hour = @blocked_at(chosen, number) else continue
-    lines.add("Warning: {name} is left stopped, and can't start before its maintenance at ")
-    lines.add("{time_text(hour)}. Plan past that hour.\n")
-  }
-
-  lines
 }
 
 type Outcome =
@@ -1058,96 +912,83 @@ type Outcome =
   | left_stopped
   | past_job
 
-fn expect_right_report(world: World, tries_all: Bool) -> List<Outcome> {
-  result = schedule_for(world)
-  best = world.best_score(tries_all) else {
-    expect result.exit_code == 2 and result.stdout == ""
-    expect result.stderr.contains("its maintenance begins before its minimum time is up")
-    expect run_sheet() == result
-    return [:refused]
+fn outcomes_of(solution: Solution, report: CommandResult) -> List<Outcome> {
+  best = solution.best
+  var outcomes: List<Outcome> = [if best.lack > 0 { :short } else { :never_short }]
+  outcomes.push(match solution.verdict {
+    :old_kept => :old_kept
+    :old_burns_more => :old_burns_more
+    :old_invalid => :old_invalid
+  })
+
+  if solution.ignoring_trips is some(ignoring_trips) {
+    is_free = best.fuel <= ignoring_trips.fuel
+    outcomes.push(if is_free { :trip_cover_is_free } else { :trip_cover_costs_fuel })
+    outcomes.push(match (best.risk > 0, best.lack > 0) {
+      (false, _) => :never_at_risk
+      (true, false) => :at_risk_alone
+      (true, true) => :at_risk_and_short
+    })
   }
 
-  exit_code: u8 = if best.lack > 0 { 1 } else if best.risk > 0 { 4 } else { 0 }
-  expect result.exit_code == exit_code
-  chosen = read_schedule(world, result.stdout)
-  expect world.score(chosen) == best
-  expect result.stderr == world.warnings(chosen)
-
-  old_sets = world.old_schedule()
-  saving = world.totals(old_sets)[3] - best.fuel
-  comparison =
-    "This schedule burns {litres_text(saving.abs())} L {if saving < 0 { "more" } else { "less" }}."
-  (outcome, verdict): (Outcome, Text) = if world.score(old_sets) == best {
-    expect chosen == old_sets
-    (:old_kept, "The old schedule is kept: it's valid, and the search found none that burns less.")
-  } else if world.score(old_sets) is some(old_score)
-      and old_score.lack == best.lack
-      and old_score.risk == best.risk {
-    (:old_burns_more, "{comparison} The old one is valid too.")
-  } else {
-    (:old_invalid, "{comparison} The old one isn't valid")
-  }
-
-  trip_columns = if world.has_essential() { " Essential kW At risk kW" } else { "" }
-  var expected: List<Text> = [
-    "Hour Load kW {names.join(" ")} Short kW{trip_columns} Engines L Boiler L Old module",
-  ]
-  for hour, old_set in old_sets { expected.push(world.hourly_line(chosen, old_set, hour)) }
-  expected.append([
-    "",
-    "Fuel in litres Running Starting Boiler Total",
-    "This schedule {world.totals(chosen).map(litres_text).join(" ")}",
-    "Old module {world.totals(old_sets).map(litres_text).join(" ")}",
-    "",
-    verdict,
-    "",
-  ])
-  expected.append(world.shortfall_lines(chosen))
-
-  var outcomes: List<Outcome> = [outcome, if best.lack > 0 { :short } else { :never_short }]
-  if world.has_essential() {
-    ignoring_trips = world.ignoring_trips().best_score(tries_all) else panic("it has fewer rules")
-    expect ignoring_trips.lack == best.lack
-    expected.append(["", "Trip cover costs {litres_text(best.fuel - ignoring_trips.fuel)} L."])
-    expected.append(world.risk_lines(chosen))
-
-    outcomes.push(
-      if best.fuel > ignoring_trips.fuel { :trip_cover_costs_fuel } else { :trip_cover_is_free }
-    )
-    outcomes.push(
-      if best.risk == 0 {
-        :never_at_risk
-      } else if best.lack > 0 {
-        :at_risk_and_short
-      } else {
-        :at_risk_alone
-      }
-    )
-  }
-
-  // The padding, and the reason that an old schedule is invalid, are left to report.tests.
-  printed = result.stdout.lines().map(line => line.cut_text(": at ").0.words().list().join(" "))
-  expect printed == expected
-
-  expect run_sheet() == CommandResult {
-    exit_code,
-    stdout: world.sheet_from(result.stdout),
-    stderr: lists_from(result.stdout) + result.stderr,
-  }
-
-  if result.stdout.contains("STOP/maint") { outcomes.push(:stop_for_job) }
-  if result.stderr.contains("left stopped") { outcomes.push(:left_stopped) }
-  if result.stderr.contains("already over") { outcomes.push(:past_job) }
+  if report.stdout.contains("STOP/maint") { outcomes.push(:stop_for_job) }
+  if report.stderr.contains("left stopped") { outcomes.push(:left_stopped) }
+  if report.stderr.contains("already over") { outcomes.push(:past_job) }
   outcomes
 }
 
+fn expect_refusal(report: CommandResult) {
+  expect report.exit_code == 2 and report.stdout == ""
+  expect report.stderr.contains("its maintenance begins before its minimum time is up")
+  expect run_sheet() == report
+}
+
+fn expect_best_schedule(world: World, solution: Solution, chosen: [Int]) {
+  expect world.score(chosen) == solution.best
+  if solution.verdict is :old_kept { expect chosen == world.old_schedule() }
+  if solution.ignoring_trips is some(ignoring_trips) {
+    expect ignoring_trips.lack == solution.best.lack
+  }
+}
+
+fn expect_right_report(world: World, solution: Solution, chosen: [Int], report: CommandResult) {
+  // The padding, and the reason that an old schedule is invalid, are left to report.tests.
+  printed = report.stdout.lines().map(line => line.cut_text(": at ").0.words().list().join(" "))
+  expect printed == world.report_lines(solution, chosen)
+  expect report.stderr == world.warnings(chosen)
+}
+
+fn expect_right_sheet(world: World, report: CommandResult) {
+  expect run_sheet() == CommandResult {
+    exit_code: report.exit_code,
+    stdout: world.sheet_from(report.stdout),
+    stderr: lists_from(report.stdout) + report.stderr,
+  }
+}
+
+// Expects the command to agree with the model, and returns what this world turned out to show.
+fn compare_with_model(world: World, tries_all: Bool) -> List<Outcome> {
+  report = run_report_on(world)
+  solution = world.solve(tries_all) else {
+    expect_refusal(report)
+    return [:refused]
+  }
+
+  expect report.exit_code == solution.exit_code()
+  chosen = read_schedule(world, report.stdout)
+  expect_best_schedule(world, solution, chosen)
+  expect_right_report(world, solution, chosen, report)
+  expect_right_sheet(world, report)
+  outcomes_of(solution, report)
+}
+
 // The draws have to reach every outcome, or the test would say less than it seems to.
-fn expect_right_reports(world_count: Int, hour_count: Int, tries_all: Bool) {
+fn compare_drawn_worlds(world_count: Int, hour_count: Int, tries_all: Bool) {
   var outcomes = Set<Outcome>()
   with_example(
     () => for seed in 0..world_count {
-      outcomes.extend(expect_right_report(draw_world(seed, hour_count), tries_all))
-      outcomes.extend(expect_right_report(draw_world_with_trips(seed, hour_count), tries_all))
+      outcomes.extend(compare_with_model(draw_world(seed, hour_count), tries_all))
+      outcomes.extend(compare_with_model(draw_world_with_trips(seed, hour_count), tries_all))
     }
   )
 
@@ -1156,19 +997,19 @@ fn expect_right_reports(world_count: Int, hour_count: Int, tries_all: Bool) {
 
 test "the report has the best of every schedule of six hours" with scenarios {
   set_time_limit(120s)
-  expect_right_reports(100, 6, tries_all: true)
+  compare_drawn_worlds(100, 6, tries_all: true)
 }
 
 test "the report has the best schedule for a day and a half" with scenarios {
   set_time_limit(120s)
-  expect_right_reports(100, 36, tries_all: false)
+  compare_drawn_worlds(100, 36, tries_all: false)
 }
 
 test "the report has the best schedule for any length up to a week" (seed: Int, extra_hours: u8)
     with scenarios {
   set_time_limit(120s)
   with_example(
-    () => _ = expect_right_report(draw_world(seed, 1 + extra_hours % 168), tries_all: false)
+    () => _ = compare_with_model(draw_world(seed, 1 + extra_hours % 168), tries_all: false)
   )
 }
 
@@ -1176,17 +1017,17 @@ test "the report has the best trip cover for any length up to a week" (seed: Int
     with scenarios {
   set_time_limit(120s)
   world = draw_world_with_trips(seed, 1 + extra_hours % 168)
-  with_example(() => _ = expect_right_report(world, tries_all: false))
+  with_example(() => _ = compare_with_model(world, tries_all: false))
 }
 
 // Whether planning the first `cut` hours, obeying that and planning the rest leaves some hour
 // shorter, or with more at risk, than `whole` does. If so, there has to have been a warning.
 fn is_harmed_by_cut(world: World, whole: [Int], cut: Int) -> Bool {
   first = World { ..world, hours: world.hours[..cut] }
-  result = schedule_for(first)
+  result = run_report_on(first)
   obeyed = read_schedule(first, result.stdout)
   rest = world.after(obeyed)
-  pieced = obeyed + read_schedule(rest, schedule_for(rest).stdout)
+  pieced = obeyed + read_schedule(rest, run_report_on(rest).stdout)
 
   is_harmed = any hour, set in pieced {
     world.lack(hour, set) > world.lack(hour, whole[hour])
@@ -1205,7 +1046,7 @@ test "planning in two parts does no harm without a warning" with scenarios {
   var harm_count = 0
   with_example(() => {
     for world in worlds {
-      whole = read_schedule(world, schedule_for(world).stdout)
+      whole = read_schedule(world, run_report_on(world).stdout)
       for cut in 1..world.hours.size {
         if is_harmed_by_cut(world, whole, cut) { harm_count += 1 }
       }

@@ -41,11 +41,15 @@ pub fn Engine.is_trapped(self) -> Bool {
   @running_for is some(hours) and any hour in 0..@minimum - hours { @is_serviced(hour) }
 }
 
-pub fn World.first_set(self) -> Int {
+fn World.first_set(self) -> Int {
   [0, 1, 2].sum(number => if @engines[number].running_for is none { 0 } else { 1 << number })
 }
 
-pub fn World.capacity(self, set: Int) -> Int {
+pub fn World.set_before(self, schedule: [Int], hour: Int) -> Int {
+  schedule.get(hour - 1) else @first_set()
+}
+
+fn World.capacity(self, set: Int) -> Int {
   [0, 1, 2].sum(number => if is_on(set, number) { @engines[number].rating } else { 0 })
 }
 
@@ -110,14 +114,18 @@ pub fn World.lack(self, hour: Int, set: Int) -> Int {
   max(@hours[hour].load + @reserve - @capacity(set), 0)
 }
 
-pub fn World.essential_load(self, hour: Int) -> Int {
+fn World.essential_load(self, hour: Int) -> Int {
   min(@hours[hour].essential else @essential else 0, @hours[hour].load)
+}
+
+fn World.has_essential(self) -> Bool {
+  any hour in 0..@hours.size { @essential_load(hour) > 0 }
 }
 
 fn Engine.holds(self) -> Int { @trip else @rating }
 
 // The engines that are on, from the worst trip down. The sort keeps equals in their order.
-pub fn World.trips(self, set: Int) -> List<Int> {
+fn World.trips(self, set: Int) -> List<Int> {
   [0, 1, 2].filter(number => is_on(set, number)).sorted_by(number => -@engines[number].holds())
 }
 
@@ -126,7 +134,7 @@ pub fn World.risk(self, hour: Int, set: Int) -> Int {
   max(@essential_load(hour) - @trips(set)[1..].sum(number => @engines[number].holds()), 0)
 }
 
-pub fn World.ignoring_trips(self) -> World {
+fn World.ignoring_trips(self) -> World {
   World { ..self, essential: none, hours: @hours.map(hour => Hour { ..hour, essential: none }) }
 }
 
@@ -183,7 +191,7 @@ pub fn World.score(self, schedule: [Int]) -> Score? {
 
 // With `tries_all`, every schedule is played to its end. Without it, only the best play goes on
 // from each set of run lengths, which is quick enough for a week.
-pub fn World.best_score(self, tries_all: Bool) -> Score? {
+fn World.best_score(self, tries_all: Bool) -> Score? {
   var plays: List<Play> = [@first_play()]
   for hour in 0..@hours.size {
     plays = plays.flat_map(play => sets.filter_map(set => @play_on(play, hour, set)))
@@ -196,11 +204,42 @@ pub fn World.best_score(self, tries_all: Bool) -> Score? {
   plays.filter(play => @can_end(play)).map(play => play.score).min()
 }
 
+pub type Verdict = old_kept | old_burns_more | old_invalid
+
+// All that can be known without choosing among schedules that tie.
+pub data Solution {
+  best: Score,
+  verdict: Verdict,
+  ignoring_trips: Score?,  // The best score if no load were essential, or none if no load is.
+}
+
+fn World.verdict(self, best: Score) -> Verdict {
+  old_score = @score(@old_schedule()) else return :old_invalid
+  if old_score.lack != best.lack or old_score.risk != best.risk { return :old_invalid }
+  if old_score == best { :old_kept } else { :old_burns_more }
+}
+
+// Returns none if no schedule keeps the machines' rules.
+pub fn World.solve(self, tries_all: Bool) -> Solution? {
+  best = try @best_score(tries_all)
+  var solution = Solution { best, verdict: @verdict(best), ignoring_trips: none }
+  if @has_essential() {
+    solution.ignoring_trips =
+      @ignoring_trips().best_score(tries_all) else panic("it has fewer rules")
+  }
+
+  solution
+}
+
+pub fn Solution.exit_code(self) -> u8 {
+  if @best.lack > 0 { 1 } else if @best.risk > 0 { 4 } else { 0 }
+}
+
 // Planning again
 
 // The first hour of maintenance that a start just after the forecast would run into. It's none if
 // there's no such hour, or if the engine is left on or is in maintenance by then.
-pub fn World.blocked_at(self, schedule: [Int], number: Int) -> Int? {
+fn World.blocked_at(self, schedule: [Int], number: Int) -> Int? {
   engine = @engines[number]
   if is_on(schedule[schedule.size - 1], number) or engine.is_serviced(schedule.size) { return none }
   for hour in schedule.size..schedule.size + engine.minimum {
@@ -221,6 +260,189 @@ pub fn World.after(self, obeyed: [Int]) -> World {
   }
 
   world
+}
+
+// What's printed
+
+fn kw_or_dash(tenths: Int) -> Text {
+  if tenths > 0 { kw_text(tenths) } else { "-" }
+}
+
+fn World.hourly_line(self, chosen: [Int], old_set: Int, hour: Int) -> Text {
+  before = @set_before(chosen, hour)
+  words = [0, 1, 2].map(number => match (is_on(before, number), is_on(chosen[hour], number)) {
+    (false, true) => "START"
+    (true, true) => "run"
+    (true, false) => if @engines[number].is_serviced(hour) { "STOP/maint" } else { "STOP" }
+    (false, false) => if @engines[number].is_serviced(hour) { "maint" } else { "-" }
+  })
+
+  var powers: List<Int> = [@lack(hour, chosen[hour])]
+  if @has_essential() {
+    powers.append([@essential_load(hour), @risk(hour, chosen[hour])])
+  }
+
+  cost = @cost(hour, before, chosen[hour])
+  old_names = [0, 1, 2].filter(number => is_on(old_set, number)).map(number => names[number])
+  "{time_text(hour)} {kw_text(@hours[hour].load)} {words.join(" ")} "
+    + "{powers.map(kw_or_dash).join(" ")} "
+    + "{litres_text(cost.running + cost.starting)} {litres_text(cost.boiler)} "
+    + "{if old_set == 0 { "-" } else { old_names.join("+") }}"
+}
+
+// The running, starting, boiler and total fuel.
+fn World.totals(self, schedule: [Int]) -> [Int; 4] {
+  costs =
+    List.filled_by(schedule.size, hour => @cost(hour, @set_before(schedule, hour), schedule[hour]))
+  [
+    costs.sum(cost => cost.running),
+    costs.sum(cost => cost.starting),
+    costs.sum(cost => cost.boiler),
+    costs.sum(cost => cost.total()),
+  ]
+}
+
+fn World.shortfall_lines(self, chosen: [Int]) -> List<Text> {
+  var lines = List<Text>()
+  for hour, set in chosen {
+    if @lack(hour, set) == 0 { continue }
+    shed = @hours[hour].load - @capacity(set)
+    part = if shed > 0 {
+      "{kw_text(shed)} kW of it load that must be shed"
+    } else {
+      "all of it reserve"
+    }
+
+    lines.push("{time_text(hour)} {kw_text(@lack(hour, set))} kW short, {part}")
+  }
+
+  if lines.is_empty() {
+    return ["The load and the reserve are covered in every hour."]
+  }
+
+  lines.insert(
+    0,
+    "SHORTFALL in {lines.size.with_noun("hour")}, even with every machine running that may:",
+  )
+  lines
+}
+
+// What an hour's line would end with, or "" if nothing is at risk.
+fn World.loss(self, hour: Int, set: Int) -> Text {
+  if @risk(hour, set) == 0 { return "" }
+  cause =
+    @trips(set).first().map(number => "if {names[number]} trips") else "with no machine running"
+  "{kw_text(@risk(hour, set))} kW lost {cause}"
+}
+
+fn World.risk_lines(self, chosen: [Int]) -> List<Text> {
+  losses = List.filled_by(chosen.size, hour => @loss(hour, chosen[hour]))
+  hour_count = losses.count(loss => loss != "")
+  if hour_count == 0 { return ["The essential load survives a trip in every hour."] }
+
+  var lines: List<Text> = [
+    "AT RISK in {hour_count.with_noun("hour")}, even with every machine running that may:",
+  ]
+  for hour, loss in losses {
+    if loss == "" or (hour > 0 and losses[hour - 1] == loss) { continue }
+    length = losses[hour..].find_where(later => later != loss) else (losses.size - hour)
+    lines.push("{time_text(hour)} for {length.with_noun("hour")} {loss}")
+  }
+
+  lines
+}
+
+fn World.verdict_line(self, solution: Solution) -> Text {
+  saving = @totals(@old_schedule())[3] - solution.best.fuel
+  comparison =
+    "This schedule burns {litres_text(saving.abs())} L {if saving < 0 { "more" } else { "less" }}."
+  match solution.verdict {
+    :old_kept => "The old schedule is kept: it's valid, and the search found none that burns less."
+    :old_burns_more => "{comparison} The old one is valid too."
+    :old_invalid => "{comparison} The old one isn't valid"
+  }
+}
+
+// The report, with one space between cells, and no reason for an old schedule's being invalid.
+pub fn World.report_lines(self, solution: Solution, chosen: [Int]) -> List<Text> {
+  old_sets = @old_schedule()
+  trip_columns = if @has_essential() { " Essential kW At risk kW" } else { "" }
+  var lines: List<Text> = [
+    "Hour Load kW {names.join(" ")} Short kW{trip_columns} Engines L Boiler L Old module",
+  ]
+  for hour, old_set in old_sets { lines.push(@hourly_line(chosen, old_set, hour)) }
+  lines.append([
+    "",
+    "Fuel in litres Running Starting Boiler Total",
+    "This schedule {@totals(chosen).map(litres_text).join(" ")}",
+    "Old module {@totals(old_sets).map(litres_text).join(" ")}",
+    "",
+    @verdict_line(solution),
+    "",
+  ])
+  lines.append(@shortfall_lines(chosen))
+
+  if solution.ignoring_trips is some(ignoring_trips) {
+    lines.append([
+      "",
+      "Trip cover costs {litres_text(solution.best.fuel - ignoring_trips.fuel)} L.",
+    ])
+    lines.append(@risk_lines(chosen))
+  }
+
+  lines
+}
+
+// It's copied out of the report, as the technician used to do: each row's starts, then its stops.
+pub fn World.sheet_from(self, report: Str) -> Text {
+  var lines = List<Text>()
+  for hour, row in report.lines()[1..@hours.size + 1] {
+    words = row.words().list()[3..6]
+    for deed in ["START", "STOP"] {
+      for number, word in words {
+        if word.starts_with(deed) { lines.push("{time_text(hour)}  {word} {names[number]}") }
+      }
+    }
+  }
+
+  running = [0, 1, 2].filter(number => is_on(@first_set(), number)).map(number => names[number])
+  """
+    Switching for {@hours.size.with_noun("hour")} from {time_text(0)}
+    Already running: {if running.is_empty() { "-" } else { running.join("+") }}
+
+    {if lines.is_empty() { "No starts or stops." } else { lines.join("\n") }}
+
+    """
+}
+
+// Each list runs from its heading to the next blank line, or to the end.
+pub fn lists_from(report: Str) -> Text {
+  var lists = ""
+  for heading in ["\nSHORTFALL in ", "\nAT RISK in "] {
+    (_, some(rest)) = report.cut_text(heading) else continue
+    lists.add("{heading}{rest.cut_text("\n\n").0.trim_end()}\n")
+  }
+
+  lists
+}
+
+pub fn World.warnings(self, chosen: [Int]) -> Text {
+  var lines = ""
+  for number, name in names {
+    for (from, until) in @engines[number].jobs {
+      if any hour in from..until { hour >= 0 } { continue }
+      lines.add("Warning: {name}'s maintenance from {time_text(from)} until {time_text(until)} ")
+      lines.add("is already over.\n")
+    }
+  }
+
+  for number, name in names {
+    hour = @blocked_at(chosen, number) else continue
+    lines.add("Warning: {name} is left stopped, and can't start before its maintenance at ")
+    lines.add("{time_text(hour)}. Plan past that hour.\n")
+  }
+
+  lines
 }
 
 // Drawn worlds
@@ -294,17 +516,15 @@ pub fn draw_world_with_trips(seed: Int, hour_count: Int) -> World {
 // The input files
 
 // The forecast begins six hours before a leap day.
-pub fn time_text(hour: Int) -> Text {
+fn time_text(hour: Int) -> Text {
   date = time.Date { year: 2028, month: 2, day: 29 }.plus_days((hour - 6).floor_div(24))
     else panic("a test's hours are near that day")
   "{date} {(hour - 6).floor_mod(24).zero_pad(2)}:00"
 }
 
-pub fn kw_text(tenths: Int) -> Text { "{tenths / 10}.{tenths % 10}" }
+fn kw_text(tenths: Int) -> Text { "{tenths / 10}.{tenths % 10}" }
 
-pub fn litres_text(hundredths: Int) -> Text {
-  "{hundredths / 100}.{(hundredths % 100).zero_pad(2)}"
-}
+fn litres_text(hundredths: Int) -> Text { "{hundredths / 100}.{(hundredths % 100).zero_pad(2)}" }
 
 pub const names: List<Text> = ["Adelie", "Gentoo", "Emperor"]
 
