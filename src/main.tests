@@ -125,10 +125,31 @@ test "a wrong command line prints no schedule, and the exit code is 2" with scen
 }
 
 test "a forecast that skips an hour is refused, with the hour" with scenarios {
-  with_example(() => {
-    write_file("forecast.csv", "{header}2027-06-21 18:00,50,0\n2027-06-21 20:00,50,0\n")
-    expect run_report()
-      == refused("forecast.csv: 2027-06-21 20:00 isn't the hour after 2027-06-21 18:00")
+  (first, next) =
+    each(("2027-06-21 18:00", "2027-06-21 20:00"), ("2027-06-22 07:00", "2027-06-22 09:00"))
+  expect_result(
+    :report,
+    station_with(gentoo: running_for(20)),
+    "{header}{first},70,60\n{next},74,60\n",
+    refused("forecast.csv: {next} isn't the hour after {first}"),
+  )
+}
+
+test "a misspelled field in the station file is refused, and named" with scenarios {
+  misspelled = job("08:00", "09:00").replace("maintenance", "maintainance")
+  station = station_with(gentoo: running_for(20) + misspelled)
+  with_files(station, forecast_from(7, [70, 72, 74]), () => {
+    result = run_report()
+    expect result.exit_code == 2 and result.stdout == "" and result.stderr.contains("maintainance")
+  })
+}
+
+test "two names that differ only in case and spacing are refused" with scenarios {
+  station = station_with(gentoo: running_for(20)).replace("Adelie", "gentoo ")
+  with_files(station, forecast_from(7, [70, 72, 74]), () => {
+    result = run_report()
+    expect result.exit_code == 2 and result.stdout == ""
+    expect result.stderr.contains("each generator needs a name of its own")
   })
 }
 
@@ -303,6 +324,123 @@ test "a forecast with no final line break is accepted" with scenarios {
     Old module        37.94      0.00    0.00  37.94
 
     The old schedule is kept: it's valid, and the search found none that burns less.
+
+    The load and the reserve are covered in every hour.
+
+    """
+  expect_result(:report, station, forecast, CommandResult { exit_code: 0, stdout })
+}
+
+test "a short dip is ridden out, on less fuel than a valid old schedule" with scenarios {
+  station = station_with(gentoo: running_for(20))
+  forecast = forecast_from(13, [85, 40, 40, 40, 85, 85], heat: 70)
+  stdout = """
+    Hour              Load kW  Adelie  Gentoo  Emperor  Short kW  Engines L  Boiler L  Old module
+    2027-06-22 13:00     85.0  -       run     -               -      23.96      0.00  Gentoo
+    2027-06-22 14:00     40.0  -       run     -               -      12.64      2.92  Adelie
+    2027-06-22 15:00     40.0  -       run     -               -      12.64      2.92  Adelie
+    2027-06-22 16:00     40.0  -       run     -               -      12.64      2.92  Adelie
+    2027-06-22 17:00     85.0  -       run     -               -      23.96      0.00  Gentoo
+    2027-06-22 18:00     85.0  -       run     -               -      23.96      0.00  Gentoo
+
+    Fuel in litres  Running  Starting  Boiler   Total
+    This schedule    109.80      0.00    8.76  118.56
+    Old module       107.88      4.50    9.57  121.95
+
+    This schedule burns 3.39 L less. The old one is valid too.
+
+    The load and the reserve are covered in every hour.
+
+    """
+  expect_result(:report, station, forecast, CommandResult { exit_code: 0, stdout })
+}
+
+test "an old schedule that starts a machine too near its maintenance isn't kept" with scenarios {
+  station = station_with(adelie: job("11:00", "13:00"), gentoo: running_for(20))
+  forecast = forecast_from(7, [70, 72, 100, 104, 80])
+  stdout = """
+    Hour              Load kW  Adelie      Gentoo  Emperor  Short kW  Engines L  Boiler L  Old module
+    2027-06-22 07:00     70.0  -           run     -               -      19.96      0.00  Gentoo
+    2027-06-22 08:00     72.0  START       run     -               -      23.98      0.00  Gentoo
+    2027-06-22 09:00    100.0  run         run     -               -      29.45      0.00  Adelie+Gentoo
+    2027-06-22 10:00    104.0  run         run     -               -      30.46      0.00  Adelie+Gentoo
+    2027-06-22 11:00     80.0  STOP/maint  run     -               -      22.58      0.00  Gentoo
+
+    Fuel in litres  Running  Starting  Boiler   Total
+    This schedule    124.93      1.50    0.00  126.43
+    Old module       122.91      1.50    0.00  124.41
+
+    This schedule burns 2.02 L more. The old one isn't valid: at 2027-06-22 09:00 it starts Adelie too near its maintenance.
+
+    The load and the reserve are covered in every hour.
+
+    """
+  expect_result(:report, station, forecast, CommandResult { exit_code: 0, stdout })
+}
+
+test "a shortfall comes out of the reserve first, to a tenth of a kW" with scenarios {
+  station = station_with(gentoo: running_for(20), emperor: job("06:00", "18:00"))
+  forecast = """
+    time,load_kw,heat_kw
+    2027-06-22 08:00,150,60
+    2027-06-22 09:00,150.1,60
+    2027-06-22 10:00,160,60
+    2027-06-22 11:00,160.1,60
+
+    """
+
+  stdout = """
+    Hour              Load kW  Adelie  Gentoo  Emperor  Short kW  Engines L  Boiler L  Old module
+    2027-06-22 08:00    150.0  START   run     maint           -      44.41      0.00  Adelie+Gentoo
+    2027-06-22 09:00    150.1  run     run     maint         0.1      42.93      0.00  Adelie+Gentoo
+    2027-06-22 10:00    160.0  run     run     maint        10.0      45.70      0.00  Adelie+Gentoo
+    2027-06-22 11:00    160.1  run     run     maint        10.1      45.70      0.00  Adelie+Gentoo
+
+    Fuel in litres  Running  Starting  Boiler   Total
+    This schedule    177.24      1.50    0.00  178.74
+    Old module       177.24      1.50    0.00  178.74
+
+    The old schedule is kept: it's valid, and the search found none that burns less.
+
+    SHORTFALL in 3 hours, even with every machine running that may:
+    2027-06-22 09:00  0.1 kW short, all of it reserve
+    2027-06-22 10:00  10.0 kW short, all of it reserve
+    2027-06-22 11:00  10.1 kW short, 0.1 kW of it load that must be shed
+
+    """
+  expect_result(:report, station, forecast, CommandResult { exit_code: 1, stdout })
+}
+
+test "a machine that has run for 0 hours is running, and stays on into a leap day" with scenarios {
+  station = station_with(emperor: running_for(0))
+  forecast = """
+    heat_kw,wind,load_kw,time
+    30,gale,45.5,2028-02-28 21:00
+    30,gale,44,2028-02-28 22:00
+    30,gale,43,2028-02-28 23:00
+    30,gale,42,2028-02-29 00:00
+    30,gale,41,2028-02-29 01:00
+    30,gale,40,2028-02-29 02:00
+    30,gale,39,2028-02-29 03:00
+    30,gale,38,2028-02-29 04:00
+
+    """.replace("\n", "\r\n")
+  stdout = """
+    Hour              Load kW  Adelie  Gentoo  Emperor  Short kW  Engines L  Boiler L  Old module
+    2028-02-28 21:00     45.5  -       -       run             -      15.84      0.00  Gentoo
+    2028-02-28 22:00     44.0  -       -       run             -      15.50      0.00  Adelie
+    2028-02-28 23:00     43.0  -       -       run             -      15.28      0.00  Adelie
+    2028-02-29 00:00     42.0  -       -       run             -      15.05      0.00  Adelie
+    2028-02-29 01:00     41.0  -       -       run             -      14.83      0.00  Adelie
+    2028-02-29 02:00     40.0  -       -       run             -      14.60      0.00  Adelie
+    2028-02-29 03:00     39.0  START   -       STOP            -      13.24      0.00  Adelie
+    2028-02-29 04:00     38.0  run     -       -               -      11.48      0.00  Adelie
+
+    Fuel in litres  Running  Starting  Boiler   Total
+    This schedule    114.32      1.50    0.00  115.82
+    Old module        99.76      4.50    0.00  104.26
+
+    This schedule burns 11.56 L more. The old one isn't valid: at 2028-02-28 21:00 it stops Emperor before its minimum time.
 
     The load and the reserve are covered in every hour.
 
@@ -777,6 +915,30 @@ test "a machine that's stopped too near its maintenance to start again gets a wa
     stdout,
     stderr,
   })
+}
+
+test "with the sheet, a warning comes after both lists" with scenarios {
+  past_job = job("09:00", "12:00").replace("06-22", "06-01")
+  station = station_with(past_job, running_for(20), job("06:00", "18:00"), essential_kw: 70)
+  forecast = forecast_from(8, [140, 165, 120])
+  stdout = """
+    Switching for 3 hours from 2027-06-22 08:00
+    Already running: Gentoo
+
+    2027-06-22 08:00  START Adelie
+
+    """
+  stderr = """
+
+    SHORTFALL in 1 hour, even with every machine running that may:
+    2027-06-22 09:00  15.0 kW short, 5.0 kW of it load that must be shed
+
+    AT RISK in 3 hours, even with every machine running that may:
+    2027-06-22 08:00 for 3 hours  10.0 kW lost if Gentoo trips
+    Warning: Adelie's maintenance from 2027-06-01 09:00 until 2027-06-01 12:00 is already over.
+
+    """
+  expect_result(:sheet, station, forecast, CommandResult { exit_code: 1, stdout, stderr })
 }
 
 test "a job with last year's date gets a warning" with scenarios {
