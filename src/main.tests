@@ -1,44 +1,38 @@
-// These tests run the real main on a simulated machine.
+// Runs the real main on a simulated machine. The tests here are of the command line, the exit codes
+// and refused input. Those of one subject, such as the sheet, are in that subject's file.
 import server/scenarios { CommandResult, run_command, start_command, write_file }
-import ./model {
-  Engine, Hour, Solution, World, draw_world, draw_world_with_trips, is_on, lists_from, names,
+import ./input_files {
+  essential_header, example_forecast, example_station, forecast_from, header, job, running_for,
+  station_with, trip_forecast, trip_kw, trip_station,
 }
 
-const example_station: [u8] = embed "../example/station.json"
-const example_forecast: [u8] = embed "../example/forecast.csv"
-const trip_station: [u8] = embed "../example/trip_station.json"
-const trip_forecast: [u8] = embed "../example/trip_forecast.csv"
-const readme: [u8] = embed "../README.md"
-const header = "time,load_kw,heat_kw\n"
-const essential_header = "time,load_kw,heat_kw,essential_kw\n"
-
-fn with_files(station_file: [u8], forecast_file: [u8], scene: fn()) {
+pub fn with_files(station_file: [u8], forecast_file: [u8], scene: fn()) {
   files: [(Str, [u8]); 2] = [("station.json", station_file), ("forecast.csv", forecast_file)]
   scenarios.run(main, autostart: false, files: files, scene)
 }
 
-fn with_example(scene: fn()) { with_files(example_station, example_forecast, scene) }
+pub fn with_example(scene: fn()) { with_files(example_station, example_forecast, scene) }
 
-fn run_report() -> CommandResult { run_command("station.json forecast.csv") }
+pub fn run_report() -> CommandResult { run_command("station.json forecast.csv") }
 
-fn run_sheet() -> CommandResult { run_command("--switches station.json forecast.csv") }
+pub fn run_sheet() -> CommandResult { run_command("--switches station.json forecast.csv") }
 
-fn refused(message: Str) -> CommandResult {
+pub fn refused(message: Str) -> CommandResult {
   CommandResult { exit_code: 2, stderr: "generators: {message}\n" }
 }
 
 // Gentoo can keep its minimum time or its maintenance, but not both.
-fn refused_for_conflict() -> CommandResult {
+pub fn refused_for_conflict() -> CommandResult {
   refused(
     "station.json: Gentoo is running, and its maintenance begins before its minimum time is up"
       + ". Move the maintenance, or raise its running_for_hours to cut only this run short"
   )
 }
 
-type Printout = report | sheet
+pub type Printout = report | sheet
 
 // The sheet is asked for twice, since `--switches` may come before or after the files.
-fn expect_result(printout: Printout, station: [u8], forecast: [u8], expected: CommandResult) {
+pub fn expect_result(printout: Printout, station: [u8], forecast: [u8], expected: CommandResult) {
   with_files(station, forecast, () => match printout {
     :report => expect run_report() == expected
     :sheet => {
@@ -54,23 +48,6 @@ test "the example is covered, on less fuel than the old module burns" with scena
     expect result.exit_code == 0 and result.stderr == ""
     expect result.stdout.lines().count(line => line.starts_with("2027-")) == 72
     expect result.stdout.contains("This schedule burns 18.97 L less.")
-  })
-}
-
-test "README.md's example of trip cover runs as shown" with scenarios {
-  with_files(trip_station, trip_forecast, () => {
-    result = run_report()
-    expect result.exit_code == 4
-    expect readme.contains("example/trip_forecast.csv\n\n```\n{result.stdout}```\n")
-  })
-}
-
-test "README.md's example of the sheet runs as shown" with scenarios {
-  with_files(trip_station, trip_forecast, () => {
-    result = run_sheet()
-    expect result.exit_code == 4
-    expect readme.contains("example/trip_forecast.csv\n\n```\n{result.stdout}```\n")
-    expect readme.contains("Here it's:\n\n```{result.stderr}```\n")
   })
 }
 
@@ -151,45 +128,6 @@ test "two names that differ only in case and spacing are refused" with scenarios
     expect result.exit_code == 2 and result.stdout == ""
     expect result.stderr.contains("each generator needs a name of its own")
   })
-}
-
-// The example's three machines, stopped and with no maintenance. Each of the first three arguments
-// is the further fields of one.
-fn station_with(
-  adelie: Str = "",
-  gentoo: Str = "",
-  emperor: Str = "",
-  essential_kw: Int? = none,
-) -> Text {
-  essential = if essential_kw is some(kw) { " \"essential_kw\": {kw}," } else { "" }
-  """
-    \{"reserve_kw": 10, "boiler_litres_per_kwh": 0.115,{essential} "generators": [
-      \{"name": "Adelie", "rating_kw": 60, "litres_per_hour": [2.4, 5.7, 9.4, 13.3, 17.6],
-       "heat_kw": [8, 20, 33, 47, 62], "start_litres": 1.5, "min_run_hours": 3{adelie}},
-      \{"name": "Gentoo", "rating_kw": 100, "litres_per_hour": [3.9, 9.1, 15.0, 21.2, 28.1],
-       "heat_kw": [13, 32, 53, 75, 99], "start_litres": 3, "min_run_hours": 4{gentoo}},
-      \{"name": "Emperor", "rating_kw": 160, "litres_per_hour": [6.5, 14.6, 23.6, 33.2, 43.9],
-       "heat_kw": [19, 47, 78, 111, 147], "start_litres": 6, "min_run_hours": 6{emperor}}]}
-    """
-}
-
-fn running_for(hours: Int) -> Text { ", \"running_for_hours\": {hours}" }
-
-fn trip_kw(kw: Int) -> Text { ", \"trip_kw\": {kw}" }
-
-fn job(from: Str, until: Str) -> Text {
-  ", \"maintenance\": [\{\"from\": \"2027-06-22 {from}\", \"until\": \"2027-06-22 {until}\"}]"
-}
-
-// It begins on 2027-06-22. With `essential`, which is each hour's cell, it has that column too.
-fn forecast_from(first_hour: Int, loads: [Int], heat: Int = 60, essential: [Str] = []) -> Text {
-  var text = "{if essential.is_empty() { header } else { essential_header }}"
-  for row, load in loads {
-    text.add("2027-06-22 {(first_hour + row).zero_pad(2)}:00,{load},{heat}")
-    text.add(if essential.is_empty() { "\n" } else { ",{essential[row]}\n" })
-  }
-
-  text
 }
 
 test "a one-hour job shows, though the machine ran up to it" with scenarios {
@@ -1038,256 +976,5 @@ test "--help explains --switches" with scenarios {
     result = run_command("--help")
     expect result.exit_code == 0
     expect result.stdout.contains("--switches") and result.stdout.contains("starts and stops")
-  })
-}
-
-// The rest of this file gives the command drawn worlds. It reads the schedule off the printed
-// words, as the technician would, has the model judge it, and expects the report that the model
-// would give. The sheet is then copied out of that report, as the technician used to do.
-
-fn run_report_on(world: World) -> CommandResult {
-  write_file("station.json", world.station_file())
-  write_file("forecast.csv", world.forecast_file())
-  run_report()
-}
-
-fn read_schedule(world: World, stdout: Str) -> List<Int> {
-  stdout.lines()[1..world.hours.size + 1].map(line => {
-    words = line.words().list()
-    [0, 1, 2].sum(number => if words[3 + number] is "START" | "run" { 1 << number } else { 0 })
-  })
-}
-
-type Outcome =
-  | refused
-  | old_kept
-  | old_burns_more
-  | old_invalid
-  | short
-  | never_short
-  | stop_for_job
-  | never_at_risk
-  | at_risk_alone
-  | at_risk_and_short
-  | trip_cover_is_free
-  | trip_cover_costs_fuel
-  | left_stopped
-  | past_job
-
-fn outcomes_of(solution: Solution, report: CommandResult) -> List<Outcome> {
-  best = solution.best
-  var outcomes: List<Outcome> = [if best.lack > 0 { :short } else { :never_short }]
-  outcomes.push(match solution.verdict {
-    :old_kept => :old_kept
-    :old_burns_more => :old_burns_more
-    :old_invalid => :old_invalid
-  })
-
-  if solution.ignoring_trips is some(ignoring_trips) {
-    is_free = best.fuel <= ignoring_trips.fuel
-    outcomes.push(if is_free { :trip_cover_is_free } else { :trip_cover_costs_fuel })
-    outcomes.push(match (best.risk > 0, best.lack > 0) {
-      (false, _) => :never_at_risk
-      (true, false) => :at_risk_alone
-      (true, true) => :at_risk_and_short
-    })
-  }
-
-  if report.stdout.contains("STOP/maint") { outcomes.push(:stop_for_job) }
-  if report.stderr.contains("left stopped") { outcomes.push(:left_stopped) }
-  if report.stderr.contains("already over") { outcomes.push(:past_job) }
-  outcomes
-}
-
-fn expect_refusal(report: CommandResult) {
-  expect report.exit_code == 2 and report.stdout == ""
-  expect report.stderr.contains("its maintenance begins before its minimum time is up")
-  expect run_sheet() == report
-}
-
-fn expect_best_schedule(world: World, solution: Solution, chosen: [Int]) {
-  expect world.score(chosen) == solution.best
-  if solution.verdict is :old_kept { expect chosen == world.old_schedule() }
-  if solution.ignoring_trips is some(ignoring_trips) {
-    expect ignoring_trips.lack == solution.best.lack
-  }
-}
-
-fn expect_right_report(world: World, solution: Solution, chosen: [Int], report: CommandResult) {
-  // The padding, and the reason that an old schedule is invalid, are left to report.tests.
-  printed = report.stdout.lines().map(line => line.cut_text(": at ").0.words().list().join(" "))
-  expect printed == world.report_lines(solution, chosen)
-  expect report.stderr == world.warnings(chosen)
-}
-
-fn expect_right_sheet(world: World, report: CommandResult) {
-  expect run_sheet() == CommandResult {
-    exit_code: report.exit_code,
-    stdout: world.sheet_from(report.stdout),
-    stderr: lists_from(report.stdout) + report.stderr,
-  }
-}
-
-// Expects the command to agree with the model, and returns what this world turned out to show.
-fn compare_with_model(world: World, tries_all: Bool) -> List<Outcome> {
-  report = run_report_on(world)
-  solution = world.solve(tries_all) else {
-    expect_refusal(report)
-    return [:refused]
-  }
-
-  expect report.exit_code == solution.exit_code()
-  chosen = read_schedule(world, report.stdout)
-  expect_best_schedule(world, solution, chosen)
-  expect_right_report(world, solution, chosen, report)
-  expect_right_sheet(world, report)
-  outcomes_of(solution, report)
-}
-
-// The draws have to reach every outcome, or the test would say less than it seems to.
-fn compare_drawn_worlds(world_count: Int, hour_count: Int, tries_all: Bool) {
-  var outcomes = Set<Outcome>()
-  with_example(
-    () => for seed in 0..world_count {
-      outcomes.extend(compare_with_model(draw_world(seed, hour_count), tries_all))
-      outcomes.extend(compare_with_model(draw_world_with_trips(seed, hour_count), tries_all))
-    }
-  )
-
-  expect Outcome.all.filter(outcome => not outcomes.has(outcome)).is_empty()
-}
-
-test "the report has the best of every schedule of six hours" with scenarios {
-  set_time_limit(120s)
-  compare_drawn_worlds(100, 6, tries_all: true)
-}
-
-test "the report has the best schedule for a day and a half" with scenarios {
-  set_time_limit(120s)
-  compare_drawn_worlds(100, 36, tries_all: false)
-}
-
-test "the report has the best schedule for any length up to a week" (seed: Int, extra_hours: u8)
-    with scenarios {
-  set_time_limit(120s)
-  with_example(
-    () => _ = compare_with_model(draw_world(seed, 1 + extra_hours % 168), tries_all: false)
-  )
-}
-
-test "the report has the best trip cover for any length up to a week" (seed: Int, extra_hours: u8)
-    with scenarios {
-  set_time_limit(120s)
-  world = draw_world_with_trips(seed, 1 + extra_hours % 168)
-  with_example(() => _ = compare_with_model(world, tries_all: false))
-}
-
-// Whether planning the first `cut` hours, obeying that and planning the rest leaves some hour
-// shorter, or with more at risk, than `whole` does. If so, there has to have been a warning.
-fn is_harmed_by_cut(world: World, whole: [Int], cut: Int) -> Bool {
-  first = World { ..world, hours: world.hours[..cut] }
-  result = run_report_on(first)
-  obeyed = read_schedule(first, result.stdout)
-  rest = world.after(obeyed)
-  pieced = obeyed + read_schedule(rest, run_report_on(rest).stdout)
-
-  is_harmed = any hour, set in pieced {
-    world.lack(hour, set) > world.lack(hour, whole[hour])
-      or world.risk(hour, set) > world.risk(hour, whole[hour])
-  }
-
-  if is_harmed { expect result.stderr.contains("is left stopped") }
-  is_harmed
-}
-
-test "planning in two parts does no harm without a warning" with scenarios {
-  set_time_limit(120s)
-  worlds = List
-    .filled_by(300, seed => draw_world_with_trips(seed, 8))
-    .filter(world => not world.engines.any(engine => engine.is_trapped()))
-  var harm_count = 0
-  with_example(() => {
-    for world in worlds {
-      whole = read_schedule(world, run_report_on(world).stdout)
-      for cut in 1..world.hours.size {
-        if is_harmed_by_cut(world, whole, cut) { harm_count += 1 }
-      }
-    }
-  })
-
-  // The draws have to reach the harm, or the test would say nothing.
-  expect harm_count >= 5
-}
-
-// The technician can't move the maintenance, so changes the figure that a refusal names, an hour at
-// a time, until a schedule is printed.
-fn schedule_as_advised(take world: World) -> List<Int> {
-  write_file("forecast.csv", world.forecast_file())
-  loop {
-    write_file("station.json", world.station_file())
-    result = run_report()
-    if result.exit_code != 2 { return read_schedule(world, result.stdout) }
-
-    number = names.find_where(name => result.stderr.contains(name)) else panic("{result.stderr}")
-    edit engine = world.engines[number]
-    change = if result.stderr.contains("raise its") { 1 } else { -1 }
-    if result.stderr.contains("min_run_hours") {
-      engine.minimum += change
-    } else {
-      expect result.stderr.contains("running_for_hours")
-      engine.running_for = engine.running_for.map(hours => hours + change)
-    }
-  }
-}
-
-test "after a refusal's advice is taken, the next run still lasts its minimum time" with scenarios {
-  small = Engine {
-    rating: 600,
-    fuel: [200, 500, 800, 1100, 1400],
-    heat: [0, 0, 0, 0, 0],
-    start_fuel: 500,
-    minimum: 1,
-    running_for: none,
-    jobs: [],
-  }
-
-  // It has just started, is serviced in the second hour, and is needed for one peak after that.
-  large = Engine {
-    ..small,
-    rating: 2000,
-    fuel: [800, 1800, 2800, 3800, 4800],
-    minimum: 4,
-    running_for: 0,
-    jobs: [(1, 2)],
-  }
-
-  hours = [400, 400, 1800, 100, 100, 100, 100, 100, 100].map(load => Hour { load, heat: 0 })
-  world = World { engines: [small, small, large], hours, reserve: 0, boiler_rate: 0 }
-  with_example(() => {
-    expect schedule_as_advised(world).map(set => is_on(set, 2))
-      == [true, false, true, true, true, true, false, false, false]
-  })
-}
-
-test "taking a refusal's advice harms only the run that was under way" with scenarios {
-  set_time_limit(120s)
-  hour_count = 24
-  worlds = List
-    .filled_by(400, seed => draw_world(seed, hour_count))
-    .filter(world => world.engines.any(engine => engine.is_trapped()))
-  expect worlds.size >= 20
-
-  with_example(() => {
-    for world in worlds {
-      chosen = schedule_as_advised(world)
-      for number, engine in world.engines {
-        for hour, set in chosen {
-          if not is_on(set, number) { continue }
-          expect not engine.is_serviced(hour)
-          if is_on(world.set_before(chosen, hour), number) { continue }
-          expect chosen[hour..].first_items(engine.minimum).all(later => is_on(later, number))
-        }
-      }
-    }
   })
 }
