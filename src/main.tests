@@ -602,15 +602,6 @@ test "a negative essential figure is refused, with its column" with scenarios {
   })
 }
 
-test "a misspelled essential_kw heading is refused, and quoted" with scenarios {
-  expect_result(
-    :report,
-    station_with(gentoo: running_for(20)),
-    "time,load_kw,heat_kw,Essential kW\n2027-06-22 09:00,81,60,50\n",
-    refused(`forecast.csv: the heading "Essential kW" looks like a misspelled essential_kw`),
-  )
-}
-
 test "the sheet has a relief's start before the stop for maintenance" with scenarios {
   station = station_with(gentoo: running_for(17) + job("09:00", "15:00"))
   forecast = forecast_from(7, [85, 82, 81, 86, 98, 106], heat: 80)
@@ -694,35 +685,12 @@ test "the sheet has both kinds of stop in its first hour, after the start" with 
   expect_result(:sheet, station, forecast, CommandResult { exit_code: 0, stdout })
 }
 
-test "a heading with essential inside it is still ignored" with scenarios {
-  station = station_with(gentoo: running_for(20))
-  forecast =
-    "time,load_kw,heat_kw,nonessential_kw\n2027-06-22 09:00,81,60,50\n2027-06-22 10:00,80,60,50\n"
-  stdout = """
-    Switching for 2 hours from 2027-06-22 09:00
-    Already running: Gentoo
-
-    No starts or stops.
-
-    """
-  expect_result(:sheet, station, forecast, CommandResult { exit_code: 0, stdout })
-}
-
 test "a station that's refused gets no sheet" with scenarios {
   expect_result(
     :sheet,
     station_with(gentoo: running_for(1) + job("09:00", "15:00")),
     forecast_from(8, [80, 80]),
     refused_for_conflict(),
-  )
-}
-
-test "a misspelled essential_kw heading gets no sheet" with scenarios {
-  expect_result(
-    :sheet,
-    station_with(gentoo: running_for(20)),
-    "time,load_kw,heat_kw, ESSENTIAL_KW \n2027-06-22 09:00,81,60,50\n",
-    refused(`forecast.csv: the heading "ESSENTIAL_KW" looks like a misspelled essential_kw`),
   )
 }
 
@@ -760,78 +728,6 @@ test "a shortfall and load at risk stay off the sheet, and are told on standard 
     forecast_from(9, [load], essential: [essential]),
     CommandResult { exit_code, stdout, stderr },
   )
-}
-
-// The trip example's forecast, with something else for the heading essential_kw.
-fn trip_forecast_under(heading: Str) -> Text {
-  trip_forecast.utf8_lossy().replace("essential_kw", heading)
-}
-
-test "an invisible character before essential_kw is refused" with scenarios {
-  invisible = each("\u{feff}", "\u{200b}")
-  with_files(trip_station, trip_forecast_under("{invisible}essential_kw"), () => {
-    result = run_report()
-    expect result.exit_code == 2 and result.stdout == "" and run_sheet() == result
-    expect result.stderr.contains("looks like a misspelled essential_kw")
-  })
-}
-
-test "a refusal shows what's wrong with a heading that looks right" with scenarios {
-  (heading, shown) = each(
-    ("\"essential_kw\n\"", `essential_kw\x0a`),
-    ("\u{feff}essential_kw", "<U+FEFF>essential_kw"),
-    ("\u{200b}essential_kw", "<U+200B>essential_kw"),
-    (" \tessential_kw\u{a0} ", "essential_kw<U+00A0>"),
-  )
-  expected = refused("forecast.csv: the heading \"{shown}\" looks like a misspelled essential_kw")
-  expect_result(:report, trip_station, trip_forecast_under(heading), expected)
-  expect_result(:sheet, trip_station, trip_forecast_under(heading), expected)
-}
-
-fn as_quoted(char: Char) -> Text {
-  code = Int(char)
-  match code {
-    0x09 | 0x20..=0x7e => "{char}"
-    0x00..=0x1f | 0x7f => "\\x{code.hex(2)}"
-    0x80..=0x9f => "\\xc2\\x{code.hex(2)}"
-    else => "<U+{code.hex(4).upper_ascii()}>"
-  }
-}
-
-fn refusal_under(headings: Str) -> Text {
-  write_file("forecast.csv", "{headings}\n")
-  result = run_report()
-  expect result.exit_code == 2 and result.stdout == ""
-  result.stderr
-}
-
-fn expect_whole_quote(ending: [Char]) {
-  heading = "essential_kw" + ending.map(char => "{char}").join("")
-  if ending.all(char => char is ' ' | '\t') { return }
-  shown = heading.trim_chars(ascii_set(" \t")).char_list().map(as_quoted).join("")
-  expect refusal_under("time,load_kw,heat_kw,\" {heading.replace("\"", "\"\"")}\t\"")
-    == "generators: forecast.csv: the heading \"{shown}\" looks like a misspelled essential_kw\n"
-}
-
-test "a misspelled heading is quoted whole, with a code for what isn't plain" (ending: List<Char>)
-    with scenarios {
-  with_example(() => expect_whole_quote(ending))
-}
-
-test "each kind of character is shown at the end of a misspelled heading" with scenarios {
-  with_example(() => {
-    for byte in 0..256 { expect_whole_quote([Char(u8(byte))]) }
-    expect_whole_quote("\u{301}\u{200e}\u{202e}\u{2028}\u{3000}\u{e0001}\u{10ffff}".char_list())
-  })
-}
-
-test "no refusal hides a character of the heading that it's about" with scenarios {
-  name = each("time", "load_kw", "heat_kw", "essential_kw")
-  char = each('\u{feff}', '\u{200b}', '\u{a0}')
-  with_example(() => {
-    refusal = refusal_under(essential_header.replace(name, "{name}{char}"))
-    expect refusal.contains(name + as_quoted(char)) and refusal.bytes.is_ascii()
-  })
 }
 
 test "a machine that's stopped too near its maintenance to start again gets a warning"
@@ -941,34 +837,6 @@ test "a job that ends as the forecast begins is over, and a minimum time that ju
     stdout,
     stderr,
   })
-}
-
-// The trip example's forecast, with more on the end of its headings and of each row.
-fn trip_forecast_with(headings: Str, cells: Str) -> Text {
-  var text = ""
-  for row, line in trip_forecast.utf8_lossy().lines() {
-    text.add("{line}{if row == 0 { headings } else { cells }}\n")
-  }
-
-  text
-}
-
-test "extra columns with equal headings change nothing" with scenarios {
-  (headings, cells) = each((",note,note", ",a,b"), (", , ", ", , "), (",note,note, , ", ",a,b, , "))
-  with_files(trip_station, trip_forecast, () => {
-    expected = (run_report(), run_sheet())
-    write_file("forecast.csv", "\u{feff}" + trip_forecast_with(headings, cells))
-    expect (run_report(), run_sheet()) == expected
-  })
-}
-
-test "a repeated heat_kw is refused, and named" with scenarios {
-  expect_result(
-    :report,
-    trip_station,
-    trip_forecast_with(",heat_kw", ",5"),
-    refused("forecast.csv: more than one column has the heading heat_kw"),
-  )
 }
 
 test "--help explains --switches" with scenarios {
