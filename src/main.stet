@@ -16,8 +16,8 @@ import ./report { Report }
 import ./rules { Rules }
 import ./station { Station }
 import ./station_rules { is_impossible }
+import ./supply { has_essential_load, is_consistent, is_never_at_risk, is_never_short }
 import ./thresholds { is_replay, old_schedule }
-import ./wording { has_essential_load, is_consistent, is_never_at_risk, is_never_short }
 
 // Schedules the station's three generators across a forecast.
 data Options {

@@ -9,13 +9,13 @@ import ./plan { Plan }
 import ./rules { Breach, Rules }
 import ./station { Maintenance, Station }
 import ./station_rules { serviced_when_due }
+import ./supply { has_essential_load, is_consistent, is_never_at_risk, is_never_short }
 import ./units { ClockHour, Kw }
 import ./wording {
   are_hourly_rows, are_risks, are_shortfalls, are_switches, are_total_rows, cover_words,
-  has_essential_load, is_consistent, is_left_stopped, is_never_at_risk, is_never_short,
-  is_next_maintenance, is_row_for, is_shortfall, is_switch, is_word_for, left_stopped_words,
-  list_words, names_words, past_job_words, past_jobs_words, protection_words, risk_words,
-  sheet_words, shortfall_words, switch_words, switching_words, trip_words,
+  is_left_stopped, is_next_maintenance, is_row_for, is_shortfall, is_switch, is_word_for,
+  left_stopped_words, list_words, names_words, past_job_words, past_jobs_words, protection_words,
+  risk_words, sheet_words, shortfall_words, switch_words, switching_words, trip_words,
 }
 
 pub data Report {

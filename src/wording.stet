@@ -3,53 +3,17 @@
 import printf
 import ./fuel { Usage, start_fuel }
 import ./lineup { Machine, machine_count }
-import ./machine { Limits }
+import ./plan { Plan }
 import ./report { Report, Risk, Shortfall, Switch }
 import ./rules { is_flat_out }
-import ./station { Generator, Maintenance }
-import ./station_rules {
-  are_rules_of, essential_in, held_in_a_trip, is_due, is_on, serviced_when_due,
-  valid_harms_no_machine,
+import ./station { Maintenance }
+import ./station_rules { is_due, valid_harms_no_machine }
+import ./supply {
+  at_risk, essential, has_essential_load, is_consistent, is_never_at_risk, is_never_short,
+  is_running, lack, lost_if_trips, overload, worst_trip_in,
 }
 import ./units { ClockHour, Kw, Litres }
-import ./validity { has_room, is_available, is_serviced, is_valid, runs_only_available }
-
-// Its parts are all about the same station and forecast.
-pub spec fn is_consistent(report: Report) -> Bool {
-  are_rules_of(report.rules, report.station, report.forecast)
-    and is_valid(report.rules, report.plan.chosen.lineups)
-    and (report.plan.ignoring_trips is not none) == has_essential_load(report)
-}
-
-spec fn is_running(report: Report, machine: Machine, hour: Int) -> Bool {
-  is_on(report.station, report.plan.chosen.lineups, machine, hour)
-}
-
-spec fn supply_from(report: Report, machine: Machine, hour: Int) -> Int {
-  if is_running(report, machine, hour) {
-    report.station.generators[machine].rating_kw.units
-  } else {
-    0
-  }
-}
-
-// How far the load alone is above the running machines' ratings, in tenths of a kW.
-spec fn overload(report: Report, hour: Int) -> Int {
-  demand = report.forecast.get(hour) else return 0
-  demand.load_kw.units
-    - supply_from(report, 0, hour)
-    - supply_from(report, 1, hour)
-    - supply_from(report, 2, hour)
-}
-
-// The same for the load plus the reserve.
-spec fn lack(report: Report, hour: Int) -> Int {
-  overload(report, hour) + report.station.reserve_kw.units
-}
-
-pub spec fn is_never_short(report: Report) -> Bool {
-  every hour in 0..report.forecast.size { lack(report, hour) <= 0 }
-}
+import ./validity { runs_only_available }
 
 pub spec fn is_shortfall(report: Report, shortfall: Shortfall) -> Bool {
   0 <= shortfall.hour < report.forecast.size
@@ -91,47 +55,6 @@ pub spec fn cover_words(report: Report, shortfalls: [Shortfall]) -> [u8] {
     + shortfalls.flat_map(shortfall => shortfall_words(report, shortfall))
 }
 
-spec fn essential(report: Report, hour: Int) -> Int {
-  demand = report.forecast.get(hour) else return 0
-  essential_in(report.station, demand)
-}
-
-pub spec fn has_essential_load(report: Report) -> Bool {
-  any hour in 0..report.forecast.size { essential(report, hour) > 0 }
-}
-
-spec fn hold_from(report: Report, machine: Machine, hour: Int) -> Int {
-  if is_running(report, machine, hour) {
-    held_in_a_trip(report.station.generators[machine])
-  } else {
-    0
-  }
-}
-
-// It's running, no other running machine holds more, and none before it holds as much. So with no
-// machine running, there's none.
-spec fn worst_trip_in(report: Report, hour: Int) -> Machine? {
-  a = hold_from(report, 0, hour)
-  b = hold_from(report, 1, hour)
-  c = hold_from(report, 2, hour)
-  if c > a and c > b { 2 } else if b > a { 1 } else if a > 0 { 0 } else { none }
-}
-
-// The essential load that the other running machines can't hold, in tenths of a kW.
-spec fn lost_if_trips(report: Report, machine: Machine, hour: Int) -> Int {
-  all = hold_from(report, 0, hour) + hold_from(report, 1, hour) + hold_from(report, 2, hour)
-  max(essential(report, hour) - (all - hold_from(report, machine, hour)), 0)
-}
-
-spec fn at_risk(report: Report, hour: Int) -> Int {
-  worst = worst_trip_in(report, hour) else return essential(report, hour)
-  lost_if_trips(report, worst, hour)
-}
-
-pub spec fn is_never_at_risk(report: Report) -> Bool {
-  every hour in 0..report.forecast.size { at_risk(report, hour) <= 0 }
-}
-
 spec fn is_risk(report: Report, risk: Risk) -> Bool {
   0 <= risk.from < risk.until and risk.lost > 0 and every hour in risk.from..risk.until {
     at_risk(report, hour) == risk.lost.units and worst_trip_in(report, hour) == risk.worst_trip
@@ -145,7 +68,7 @@ spec fn are_apart(earlier: Risk, later: Risk) -> Bool {
       and (earlier.lost != later.lost or earlier.worst_trip != later.worst_trip))
 }
 
-pub spec fn hours_listed(risks: [Risk]) -> Int { risks.sum(risk => risk.until - risk.from) }
+spec fn hours_listed(risks: [Risk]) -> Int { risks.sum(risk => risk.until - risk.from) }
 
 spec fn hours_at_risk(report: Report, hours: Int) -> Int {
   if hours <= 0 { return 0 }
@@ -544,84 +467,4 @@ pub proof fn no_stop_comes_before_its_relief(
   require switch_word(report, switches[below]) == "START"
   claim switches[above].hour < switches[below].hour
     or switch_word(report, switches[above]) == "START"
-}
-
-// `longer` is for the same station from the same hour, and goes on past the end of `report`. `next`
-// takes over at that end, once `report` has been obeyed.
-spec fn is_planned_on(report: Report, next: Report, longer: Report) -> Bool {
-  identical(longer.station, report.station)
-    and longer.forecast[0].time == report.forecast[0].time
-    and longer.forecast.size == report.forecast.size + next.forecast.size
-    and (every hour, demand in next.forecast {
-      identical(demand, longer.forecast[report.forecast.size + hour])
-    })
-    and next.station.reserve_kw == report.station.reserve_kw
-    and next.station.essential_kw == report.station.essential_kw
-    and every machine in 0..machine_count {
-      before = report.station.generators[machine]
-      after = next.station.generators[machine]
-      identical(after, Generator { ..before, running_for_hours: after.running_for_hours })
-        and is_running(next, machine, -1) == is_running(report, machine, report.forecast.size - 1)
-    }
-}
-
-// If no machine is left stopped, no hour of the next forecast is shorter, or has more at risk, than
-// it would with one longer forecast.
-pub proof fn planning_again_loses_nothing(
-  report: Report,
-  next: Report,
-  longer: Report,
-  hour: Size,
-) {
-  require is_consistent(report), is_consistent(next), is_consistent(longer)
-  require is_planned_on(report, next, longer), hour < next.forecast.size
-  require every machine in 0..machine_count { not is_left_stopped(report, machine) }
-
-  spec same_hour = report.forecast.size + hour
-  claim lack(next, hour) <= max(lack(longer, same_hour), 0)
-  claim at_risk(next, hour) <= at_risk(longer, same_hour)
-
-  runs_only_available(longer.rules, longer.plan.chosen.lineups, same_hour)
-  stays_available(report, next, longer, 0, hour)
-  stays_available(report, next, longer, 1, hour)
-  stays_available(report, next, longer, 2, hour)
-}
-
-// Whenever the longer forecast could run this machine, so can the next one.
-proof fn stays_available(
-  report: Report,
-  next: Report,
-  longer: Report,
-  machine: Machine,
-  hour: Size,
-) {
-  require is_consistent(report), is_consistent(next), is_consistent(longer)
-  require is_planned_on(report, next, longer), not is_left_stopped(report, machine)
-  decreases hour
-
-  claim if is_available(longer.rules.machines[machine], report.forecast.size + hour) {
-    is_available(next.rules.machines[machine], hour)
-  }
-
-  count = report.forecast.size
-  in_next = next.rules.machines[machine]
-  in_longer = longer.rules.machines[machine]
-  prove is_shifted(in_next, in_longer, count)
-  prove has_room(in_next, hour) == has_room(in_longer, count + hour)
-  prove is_serviced(in_next, hour) == is_serviced(in_longer, count + hour)
-  if hour > 0 {
-    stays_available(report, next, longer, machine, hour - 1)
-  } else {
-    serviced_when_due(in_longer, report.station.generators[machine], report.forecast[0].time, count)
-  }
-}
-
-// They're one machine's limits, but `later` counts its hours from `earlier`'s hour `by_hours`.
-spec fn is_shifted(later: Limits, earlier: Limits, by_hours: Int) -> Bool {
-  later.min_hours == earlier.min_hours
-    and later.maintenance.size == earlier.maintenance.size
-    and every index in 0..later.maintenance.size {
-      later.maintenance[index].from + by_hours == earlier.maintenance[index].from
-        and later.maintenance[index].until + by_hours == earlier.maintenance[index].until
-    }
 }
