@@ -7,7 +7,7 @@ import ./station { Generator }
 import ./station_rules { serviced_when_due }
 import ./supply { at_risk, is_consistent, is_running, lack }
 import ./validity { has_room, is_available, is_serviced, runs_only_available }
-import ./wording { is_left_stopped }
+import ./warnings_wording { is_left_stopped }
 
 // `longer` is for the same station from the same hour, and goes on past the end of `report`. `next`
 // takes over at that end, once `report` has been obeyed.

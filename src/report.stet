@@ -1,5 +1,7 @@
 // The text that the technician reads: the hourly schedule, both fuel totals, any shortfall and
 // the trip cover, or else just the sheet of starts and stops. Either is followed by any warnings.
+part warnings
+
 import printf
 import unicode
 import ./forecast { Forecast }
@@ -11,11 +13,14 @@ import ./station { Maintenance, Station }
 import ./station_rules { serviced_when_due }
 import ./supply { has_essential_load, is_consistent, is_never_at_risk, is_never_short }
 import ./units { ClockHour, Kw }
+import ./warnings_wording {
+  expected_left_stopped_line, expected_past_job_line, expected_past_job_lines, is_left_stopped,
+  is_next_maintenance,
+}
 import ./wording {
-  are_hourly_rows, are_risks, are_shortfalls, are_switches, are_total_rows, cover_words,
-  is_left_stopped, is_next_maintenance, is_row_for, is_shortfall, is_switch, is_word_for,
-  left_stopped_words, list_words, names_words, past_job_words, past_jobs_words, protection_words,
-  risk_words, sheet_words, shortfall_words, switch_words, switching_words, trip_words,
+  are_hourly_rows, are_risks, are_shortfalls, are_switches, are_total_rows, cover_words, is_row_for,
+  is_shortfall, is_switch, is_word_for, list_words, names_words, protection_words, risk_words,
+  sheet_words, shortfall_words, switch_words, switching_words, trip_words,
 }
 
 pub data Report {
@@ -372,63 +377,4 @@ pub fn Report.lists(self) -> Text {
   if not shortfalls.is_empty() { lists.add("\n" + @shortfall_lines(shortfalls)) }
   if not risks.is_empty() { lists.add("\n" + @risk_lines(risks)) }
   lists
-}
-
-// A job that's over may have been typed with the wrong year. It's empty for any other job.
-fn Report.past_job_line(self, machine: Machine, job: Maintenance) -> Text {
-  claim result == past_job_words(self, machine, job)
-
-  if job.until.hours_after(@forecast[0].time) > 0 { return "" }
-  "Warning: {@name(machine)}'s maintenance from {job.from} until {job.until} is already over.\n"
-}
-
-fn Report.past_job_lines(self, machine: Machine) -> Text {
-  claim result == past_jobs_words(self, machine)
-
-  var lines = ""
-  for job in @station.generators[machine].maintenance { lines.add(@past_job_line(machine, job)) }
-  lines
-}
-
-// The hour of maintenance that keeps a stopped machine from starting just after the forecast.
-fn Report.blocked_at(self, machine: Machine) -> ClockHour? {
-  proved require is_consistent(self)
-  claim (result is not none) == is_left_stopped(self, machine)
-  claim if result is some(time) { is_next_maintenance(self, machine, time) }
-
-  next_hour = @forecast.size
-  limits = @rules.machines[machine]
-  if has(@plan.chosen.lineups[next_hour - 1], machine)
-      or limits.is_in_maintenance(next_hour)
-      or limits.may_start(next_hour) {
-    return none
-  }
-
-  first = @forecast[0].time
-  starts = @station.generators[machine].maintenance.map(job => job.from)
-  starts.filter(time => time.hours_after(first) > next_hour).min_by(time => time.hours_after(first))
-}
-
-fn Report.left_stopped_line(self, machine: Machine) -> Text {
-  proved require is_consistent(self)
-  claim result == left_stopped_words(self, machine, @blocked_at(machine))
-
-  time = @blocked_at(machine) else return ""
-  "Warning: {@name(machine)} is left stopped, and can't start before its maintenance at {time}. "
-    + "Plan past that hour.\n"
-}
-
-// A line for each thing that the schedule's own hours don't show. It's empty if there's none.
-pub fn Report.warnings(self) -> Text {
-  proved require is_consistent(self)
-  claim result
-    == past_jobs_words(self, 0)
-      + past_jobs_words(self, 1)
-      + past_jobs_words(self, 2)
-      + left_stopped_words(self, 0, @blocked_at(0))
-      + left_stopped_words(self, 1, @blocked_at(1))
-      + left_stopped_words(self, 2, @blocked_at(2))
-
-  past_jobs = @past_job_lines(0) + @past_job_lines(1) + @past_job_lines(2)
-  past_jobs + @left_stopped_line(0) + @left_stopped_line(1) + @left_stopped_line(2)
 }

@@ -169,33 +169,3 @@ test "a name can't add a line to the sheet" {
   station.generators[0].running_for_hours = 1
   expect sheet_on(station, [180]).lines().size == 5
 }
-
-test "warnings are in the station file's order, past jobs first, with names as in the report" {
-  var station = plain_station()
-  station.generators[0].name = "A\n\u{1b}"
-  station.generators[0].min_run_hours = Int.max_value()
-  station.generators[0].maintenance = [
-    maintenance(9000, 9001),
-    maintenance(-1, 0),
-    maintenance(48, 50),
-  ]
-  station.generators[2].min_run_hours = 2
-  station.generators[2].maintenance = [
-    maintenance(-3, -2),
-    maintenance(-9, 1),
-    maintenance(-9, -8),
-    maintenance(2, 3),
-    maintenance(-3, -2),
-  ]
-
-  a = "A\u{fffd}\u{fffd}"
-  expect printed(station, forecast_of([40]), report => report.warnings()) == """
-    Warning: {a}'s maintenance from 2027-06-20 23:00 until 2027-06-21 00:00 is already over.
-    Warning: C's maintenance from 2027-06-20 21:00 until 2027-06-20 22:00 is already over.
-    Warning: C's maintenance from 2027-06-20 15:00 until 2027-06-20 16:00 is already over.
-    Warning: C's maintenance from 2027-06-20 21:00 until 2027-06-20 22:00 is already over.
-    Warning: {a} is left stopped, and can't start before its maintenance at 2027-06-23 00:00. Plan past that hour.
-    Warning: C is left stopped, and can't start before its maintenance at 2027-06-21 02:00. Plan past that hour.
-
-    """
-}

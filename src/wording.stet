@@ -3,16 +3,14 @@
 import printf
 import ./fuel { Usage, start_fuel }
 import ./lineup { Machine, machine_count }
-import ./plan { Plan }
 import ./report { Report, Risk, Shortfall, Switch }
 import ./rules { is_flat_out }
-import ./station { Maintenance }
 import ./station_rules { is_due, valid_harms_no_machine }
 import ./supply {
   at_risk, essential, has_essential_load, is_consistent, is_never_at_risk, is_never_short,
   is_running, lack, lost_if_trips, overload, worst_trip_in,
 }
-import ./units { ClockHour, Kw, Litres }
+import ./units { Kw, Litres }
 import ./validity { runs_only_available }
 
 pub spec fn is_shortfall(report: Report, shortfall: Shortfall) -> Bool {
@@ -165,7 +163,7 @@ pub spec fn is_row_for(report: Report, hour: Int, row: [Text]) -> Bool {
     and row[row.size - 2] == "{burns[lineup].boiler}"
 }
 
-spec fn name_of(report: Report, machine: Machine) -> [u8] {
+pub spec fn name_of(report: Report, machine: Machine) -> [u8] {
   printf.replace_control_chars(report.station.generators[machine].name)
 }
 
@@ -275,50 +273,6 @@ pub spec fn sheet_words(report: Report, switches: [Switch]) -> [u8] {
 pub spec fn list_words(report: Report, shortfalls: [Shortfall], risks: [Risk]) -> [u8] {
   short = if is_never_short(report) { [] } else { "\n" + cover_words(report, shortfalls) }
   if is_never_at_risk(report) { short } else { short + "\n" + protection_words(report, risks) }
-}
-
-pub spec fn past_job_words(report: Report, machine: Machine, job: Maintenance) -> [u8] {
-  if report.forecast[0].time.number() < job.until.number() { return [] }
-  "Warning: "
-    + name_of(report, machine)
-    + "'s maintenance from {job.from} until {job.until} is already over.\n"
-}
-
-pub spec fn past_jobs_words(report: Report, machine: Machine) -> [u8] {
-  report.station.generators[machine].maintenance.flat_map(
-    job => past_job_words(report, machine, job)
-  )
-}
-
-// The number of the ClockHour that follows the forecast's last.
-spec fn hour_after(report: Report) -> Int {
-  report.forecast[0].time.number() + report.forecast.size
-}
-
-// It's off in the last hour and free in the next, but a run from there would meet its maintenance.
-pub spec fn is_left_stopped(report: Report, machine: Machine) -> Bool {
-  generator = report.station.generators[machine]
-  next = hour_after(report)
-  not is_running(report, machine, report.forecast.size - 1)
-    and not is_due(generator, next)
-    and any job in generator.maintenance {
-      next < job.from.number() < next + generator.min_run_hours
-    }
-}
-
-// It's the machine's first hour of maintenance after the forecast.
-pub spec fn is_next_maintenance(report: Report, machine: Machine, time: ClockHour) -> Bool {
-  generator = report.station.generators[machine]
-  time.number() >= hour_after(report)
-    and is_due(generator, time.number())
-    and every earlier in hour_after(report)..time.number() { not is_due(generator, earlier) }
-}
-
-pub spec fn left_stopped_words(report: Report, machine: Machine, blocked_at: ClockHour?) -> [u8] {
-  time = blocked_at else return []
-  "Warning: "
-    + name_of(report, machine)
-    + " is left stopped, and can't start before its maintenance at {time}. Plan past that hour.\n"
 }
 
 // The rest of this file checks the words against the harm that they could do, for a technician who
