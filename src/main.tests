@@ -602,134 +602,6 @@ test "a negative essential figure is refused, with its column" with scenarios {
   })
 }
 
-test "the sheet has a relief's start before the stop for maintenance" with scenarios {
-  station = station_with(gentoo: running_for(17) + job("09:00", "15:00"))
-  forecast = forecast_from(7, [85, 82, 81, 86, 98, 106], heat: 80)
-  stdout = """
-    Switching for 6 hours from 2027-06-22 07:00
-    Already running: Gentoo
-
-    2027-06-22 09:00  START Emperor
-    2027-06-22 09:00  STOP/maint Gentoo
-
-    """
-  expect_result(:sheet, station, forecast, CommandResult { exit_code: 0, stdout })
-}
-
-test "the sheet goes on past midnight, and a machine may start twice" with scenarios {
-  station = station_with(gentoo: running_for(2))
-  forecast = """
-    time,load_kw,heat_kw
-    2027-06-21 21:00,110,40
-    2027-06-21 22:00,89,40
-    2027-06-21 23:00,73,40
-    2027-06-22 00:00,63,40
-    2027-06-22 01:00,45,40
-    2027-06-22 02:00,40,40
-    2027-06-22 03:00,38,40
-
-    """
-  stdout = """
-    Switching for 7 hours from 2027-06-21 21:00
-    Already running: Gentoo
-
-    2027-06-21 21:00  START Adelie
-    2027-06-22 00:00  STOP Adelie
-    2027-06-22 01:00  START Adelie
-    2027-06-22 01:00  STOP Gentoo
-
-    """
-  expect_result(:sheet, station, forecast, CommandResult { exit_code: 0, stdout })
-}
-
-test "a sheet for one hour has no starts or stops" with scenarios {
-  station = station_with(adelie: running_for(5), gentoo: running_for(30))
-  forecast = "{header}2027-06-21 18:00,120,60\n"
-  stdout = """
-    Switching for 1 hour from 2027-06-21 18:00
-    Already running: Adelie+Gentoo
-
-    No starts or stops.
-
-    """
-  expect_result(:sheet, station, forecast, CommandResult { exit_code: 0, stdout })
-}
-
-test "the sheet has trip cover's starts, with nothing running before" with scenarios {
-  station = station_with(essential_kw: 35)
-  forecast = forecast_from(1, [46, 44, 52, 70, 72], essential: ["", "", "", "0", "0"])
-  stdout = """
-    Switching for 5 hours from 2027-06-22 01:00
-    Already running: -
-
-    2027-06-22 01:00  START Adelie
-    2027-06-22 01:00  START Gentoo
-    2027-06-22 04:00  STOP Adelie
-
-    """
-  expect_result(:sheet, station, forecast, CommandResult { exit_code: 0, stdout })
-}
-
-test "the sheet has both kinds of stop in its first hour, after the start" with scenarios {
-  station = station_with(adelie: running_for(9), gentoo: running_for(9) + job("06:00", "15:00"))
-  forecast = forecast_from(9, [120, 125, 130], heat: 80)
-  stdout = """
-    Switching for 3 hours from 2027-06-22 09:00
-    Already running: Adelie+Gentoo
-
-    2027-06-22 09:00  START Emperor
-    2027-06-22 09:00  STOP Adelie
-    2027-06-22 09:00  STOP/maint Gentoo
-
-    """
-  expect_result(:sheet, station, forecast, CommandResult { exit_code: 0, stdout })
-}
-
-test "a station that's refused gets no sheet" with scenarios {
-  expect_result(
-    :sheet,
-    station_with(gentoo: running_for(1) + job("09:00", "15:00")),
-    forecast_from(8, [80, 80]),
-    refused_for_conflict(),
-  )
-}
-
-test "a shortfall and load at risk stay off the sheet, and are told on standard error"
-    with scenarios {
-  short = """
-
-    SHORTFALL in 1 hour, even with every machine running that may:
-    2027-06-22 09:00  15.0 kW short, 5.0 kW of it load that must be shed
-
-    """
-  at_risk = """
-
-    AT RISK in 1 hour, even with every machine running that may:
-    2027-06-22 09:00 for 1 hour  10.0 kW lost if Emperor trips
-
-    """
-  (load, essential, exit_code, stderr): (Int, Str, u8, Text) = each(
-    (300, "160", 0, ""),
-    (325, "", 1, short),
-    (325, "160", 1, short),
-    (300, "170", 4, at_risk),
-    (325, "170", 1, short + at_risk),
-  )
-  stdout = """
-    Switching for 1 hour from 2027-06-22 09:00
-    Already running: Adelie+Gentoo
-
-    2027-06-22 09:00  START Emperor
-
-    """
-  expect_result(
-    :sheet,
-    station_with(adelie: running_for(9), gentoo: running_for(9)),
-    forecast_from(9, [load], essential: [essential]),
-    CommandResult { exit_code, stdout, stderr },
-  )
-}
-
 test "--help explains --switches" with scenarios {
   with_example(() => {
     result = run_command("--help")

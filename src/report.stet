@@ -1,6 +1,6 @@
 // The text that the technician reads: the hourly schedule, both fuel totals, any shortfall and
 // the trip cover, or else just the sheet of starts and stops. Either is followed by any warnings.
-part warnings
+part sheet, warnings
 
 import printf
 import unicode
@@ -9,6 +9,9 @@ import ./fuel { FuelTable, Usage }
 import ./lineup { Lineup, Machine, has, machine_count }
 import ./plan { Plan }
 import ./rules { Breach, Rules }
+import ./sheet_wording {
+  are_switches, expected_sheet, expected_switch_line, expected_switch_lines, is_switch,
+}
 import ./station { Maintenance, Station }
 import ./station_rules { serviced_when_due }
 import ./supply { has_essential_load, is_consistent, is_never_at_risk, is_never_short }
@@ -18,9 +21,8 @@ import ./warnings_wording {
   is_next_maintenance,
 }
 import ./wording {
-  are_hourly_rows, are_risks, are_shortfalls, are_switches, are_total_rows, cover_words, is_row_for,
-  is_shortfall, is_switch, is_word_for, list_words, names_words, protection_words, risk_words,
-  sheet_words, shortfall_words, switch_words, switching_words, trip_words,
+  are_hourly_rows, are_risks, are_shortfalls, are_total_rows, cover_words, is_row_for, is_shortfall,
+  is_word_for, list_words, names_words, protection_words, risk_words, shortfall_words, trip_words,
 }
 
 pub data Report {
@@ -298,71 +300,6 @@ fn Report.trip_section(self, risks: [Risk]) -> Text {
   ignoring_trips = @plan.ignoring_trips else return ""
   cost = @plan.chosen.usage.total() - ignoring_trips.usage.total()
   "\nTrip cover costs {cost} L.\n" + @risk_lines(risks)
-}
-
-// A start or a stop, at the beginning of its hour.
-pub data Switch { hour: Size, machine: Machine, is_start: Bool }
-
-// The starts come first, so that no machine is taken off before its relief is on.
-fn Report.switches_in(self, hour: Size) -> List<Switch> {
-  proved require is_consistent(self) and hour < @forecast.size
-  claim are_switches(self, result, hour, hour + 1)
-
-  before = @rules.lineup_before(@plan.chosen.lineups, hour)
-  after = @plan.chosen.lineups[hour]
-  var starts = List<Switch>(), stops = List<Switch>()
-  for machine in 0..machine_count {
-    match (has(before, machine), has(after, machine)) {
-      (false, true) => starts.push(Switch { hour, machine, is_start: true })
-      (true, false) => stops.push(Switch { hour, machine, is_start: false })
-      (true, true) | (false, false) => {}
-    }
-  }
-
-  starts + stops
-}
-
-fn Report.switches(self) -> List<Switch> {
-  proved require is_consistent(self)
-  claim are_switches(self, result, 0, @forecast.size)
-
-  var switches = List<Switch>()
-  for hour in 0..@forecast.size { switches.append(@switches_in(hour)) }
-  switches
-}
-
-fn Report.switch_line(self, switch: Switch) -> Text {
-  proved require is_consistent(self) and is_switch(self, switch)
-  claim result == switch_words(self, switch)
-
-  word = @word(switch.machine, switch.hour)
-  "{@forecast[switch.hour].time}  {word} {@name(switch.machine)}\n"
-}
-
-fn Report.switch_lines(self, switches: [Switch]) -> Text {
-  proved require is_consistent(self) and every switch in switches { is_switch(self, switch) }
-  claim result == switching_words(self, switches)
-
-  if switches.is_empty() { return "No starts or stops.\n" }
-
-  var lines = ""
-  for index, switch in switches {
-    invariant lines == switches[..index].flat_map(done => switch_words(self, done))
-
-    lines.add(@switch_line(switch))
-  }
-
-  lines
-}
-
-// What `--switches` prints in place of the report.
-pub fn Report.sheet(self) -> Text {
-  proved require is_consistent(self)
-  claim result == sheet_words(self, @switches())
-
-  "Switching for {@forecast.size.with_noun("hour", "hours")} from {@forecast[0].time}\n"
-    + "Already running: {@names_in(@rules.initial_lineup())}\n\n"
-    + @switch_lines(@switches())
 }
 
 // The report's lists of what's short and what's at risk, each after a blank line. The sheet has no

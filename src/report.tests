@@ -14,10 +14,6 @@ fn report_on(station: Station, loads: [Power], heat_kw: Power = 0) -> Text {
   printed(station, forecast_of(loads, heat_kw), report => report.text())
 }
 
-fn sheet_on(station: Station, loads: [Power]) -> Text {
-  printed(station, forecast_of(loads), report => report.sheet())
-}
-
 test "the whole report, with a shortfall of reserve and one of load" {
   var station = plain_station()
   station.generators[2].maintenance = [maintenance(0, 9)]
@@ -68,7 +64,6 @@ test "a name can't send a control code to the terminal" {
   var station = plain_station()
   station.generators[0].name = "A\u{1b}[2J"
   expect not report_on(station, [40]).has(0x1b)
-  expect not sheet_on(station, [40]).has(0x1b)
 }
 
 test "each way that the old schedule can be invalid is put in words" {
@@ -129,43 +124,4 @@ test "hours at risk share a line only if they're consecutive and alike" {
     2027-06-21 07:00 for 1 hour  5.0 kW lost with no machine running
 
     """)
-}
-
-test "the sheet has an hour's starts before its stops, each in the station file's order" {
-  var station = plain_station()
-  station.generators[0].running_for_hours = 1
-  station.generators[1].running_for_hours = 1
-  station.generators[1].start_litres = 1
-  station.generators[0].maintenance = [maintenance(1, 2)]
-  station.generators[2].maintenance = [maintenance(0, 1), maintenance(3, 4)]
-  expect sheet_on(station, [140, 180, 180, 140]) == """
-    Switching for 4 hours from 2027-06-21 00:00
-    Already running: A+B
-
-    2027-06-21 01:00  START C
-    2027-06-21 01:00  STOP/maint A
-    2027-06-21 01:00  STOP B
-    2027-06-21 03:00  START A
-    2027-06-21 03:00  START B
-    2027-06-21 03:00  STOP/maint C
-
-    """
-}
-
-test "the sheet says so if nothing is running, or nothing is switched" {
-  (hour_count, length): (Size, Str) = each((1, "1 hour"), (2, "2 hours"), (1000, "1,000 hours"))
-  expect sheet_on(Station { ..plain_station(), reserve_kw: 0 }, List.filled(hour_count, 0)) == """
-    Switching for {length} from 2027-06-21 00:00
-    Already running: -
-
-    No starts or stops.
-
-    """
-}
-
-test "a name can't add a line to the sheet" {
-  var station = plain_station()
-  station.generators[0].name = "A\n2027-06-21 00:00  STOP B"
-  station.generators[0].running_for_hours = 1
-  expect sheet_on(station, [180]).lines().size == 5
 }
