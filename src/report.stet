@@ -1,13 +1,21 @@
-// The text that the technician reads: the hourly schedule, both fuel totals, any shortfall and
-// the trip cover, or else just the sheet of starts and stops. Either is followed by any warnings.
-part sheet, warnings
+// The report: the hourly schedule, both fuel totals, any shortfall and the trip cover.
+// report_wording.stet has what it must say. The parts are the other texts that a Report can give.
+part lists, sheet, warnings
 
 import printf
 import unicode
 import ./forecast { Forecast }
 import ./fuel { FuelTable, Usage }
 import ./lineup { Lineup, Machine, has, machine_count }
+import ./lists_wording {
+  are_risks, are_shortfalls, expected_lists, expected_risk_line, expected_risk_lines,
+  expected_shortfall_line, expected_shortfall_lines, is_shortfall,
+}
 import ./plan { Plan }
+import ./report_wording {
+  are_hourly_rows, are_total_rows, expected_names_in, expected_trip_section, is_row_for,
+  is_word_for,
+}
 import ./rules { Breach, Rules }
 import ./sheet_wording {
   are_switches, expected_sheet, expected_switch_line, expected_switch_lines, is_switch,
@@ -20,10 +28,6 @@ import ./warnings_wording {
   expected_left_stopped_line, expected_past_job_line, expected_past_job_lines, is_left_stopped,
   is_next_maintenance,
 }
-import ./wording {
-  are_hourly_rows, are_risks, are_shortfalls, are_total_rows, cover_words, is_row_for, is_shortfall,
-  is_word_for, list_words, names_words, protection_words, risk_words, shortfall_words, trip_words,
-}
 
 pub data Report {
   station: read Station,
@@ -31,58 +35,6 @@ pub data Report {
   rules: read Rules,
   table: read FuelTable,
   plan: read Plan,
-}
-
-// What's missing from the load plus the reserve in one hour, and how much of that is load.
-pub data Shortfall { hour: Int, missing: Kw, shed: Kw }
-
-pub fn Report.shortfalls(self) -> List<Shortfall> {
-  proved require is_consistent(self)
-  claim are_shortfalls(self, result)
-  claim result.is_empty() == is_never_short(self)
-
-  var shortfalls = List<Shortfall>()
-  for hour, lineup in @plan.chosen.lineups {
-    invariant every shortfall in shortfalls {
-      shortfall.hour < hour and is_shortfall(self, shortfall)
-    }
-
-    missing = @rules.shortfall(hour, lineup)
-    if missing > 0 {
-      shortfalls.push(Shortfall { hour, missing, shed: max(missing - @station.reserve_kw, 0) })
-    }
-  }
-
-  shortfalls
-}
-
-// A stretch of hours in which the same trip would lose the same load. `until` is the hour after it,
-// and `worst_trip` is none if no machine is running.
-pub data Risk { from: Int, until: Int, lost: Kw, worst_trip: Machine? }
-
-pub fn Report.risks(self) -> List<Risk> {
-  proved require is_consistent(self)
-  claim are_risks(self, result, @forecast.size)
-  claim result.is_empty() == is_never_at_risk(self)
-
-  var risks = List<Risk>()
-  for hour, lineup in @plan.chosen.lineups {
-    invariant are_risks(self, risks, hour)
-
-    lost = @rules.at_risk(hour, lineup)
-    if lost == 0 { continue }
-    worst_trip = @rules.worst_trip(lineup)
-    if risks.last() is some(last)
-        and last.until == hour
-        and last.lost == lost
-        and last.worst_trip == worst_trip {
-      risks[risks.size - 1].until += 1
-    } else {
-      risks.push(Risk { from: hour, until: hour + 1, lost, worst_trip })
-    }
-  }
-
-  risks
 }
 
 pub fn Report.text(self) -> Text {
@@ -97,8 +49,8 @@ pub fn Report.text(self) -> Text {
         + "\n"
         + verdict
         + "\n"
-        + cover_words(self, @shortfalls())
-        + trip_words(self, @risks())
+        + expected_shortfall_lines(self, @shortfalls())
+        + expected_trip_section(self, @risks())
 
   sections: List<Text> = [
     @hourly_table(),
@@ -124,7 +76,7 @@ table status(ran_before: Bool, runs: Bool, is_in_maintenance: Bool) -> Str {
 }
 
 fn Report.names_in(self, lineup: Lineup) -> Text {
-  claim result == names_words(self, has(lineup, 0), has(lineup, 1), has(lineup, 2))
+  claim result == expected_names_in(self, has(lineup, 0), has(lineup, 1), has(lineup, 2))
 
   var names = List<Text>()
   for machine in 0..machine_count {
@@ -242,76 +194,12 @@ fn Report.verdict_line(self) -> Text {
   }
 }
 
-fn Report.shortfall_line(self, shortfall: Shortfall) -> Text {
-  claim result == shortfall_words(self, shortfall)
-
-  part = if shortfall.shed > 0 {
-    "{shortfall.shed} kW of it load that must be shed"
-  } else {
-    "all of it reserve"
-  }
-
-  "{@forecast[shortfall.hour].time}  {shortfall.missing} kW short, {part}\n"
-}
-
-fn Report.shortfall_lines(self, shortfalls: [Shortfall]) -> Text {
-  claim result == cover_words(self, shortfalls)
-
-  if shortfalls.is_empty() {
-    return "The load and the reserve are covered in every hour.\n"
-  }
-
-  var lines = "SHORTFALL in {shortfalls.size.with_noun("hour", "hours")}, "
-  lines.add("even with every machine running that may:\n")
-  for shortfall in shortfalls { lines.add(@shortfall_line(shortfall)) }
-  lines
-}
-
-fn Report.risk_line(self, risk: Risk) -> Text {
-  claim result == risk_words(self, risk)
-
-  cause = if risk.worst_trip is some(machine) {
-    "if {@name(machine)} trips"
-  } else {
-    "with no machine running"
-  }
-
-  length = (risk.until - risk.from).with_noun("hour", "hours")
-  "{@forecast[risk.from].time} for {length}  {risk.lost} kW lost {cause}\n"
-}
-
-fn Report.risk_lines(self, risks: [Risk]) -> Text {
-  claim result == protection_words(self, risks)
-
-  if risks.is_empty() { return "The essential load survives a trip in every hour.\n" }
-
-  hour_count = risks.sum(risk => risk.until - risk.from)
-  var lines = "AT RISK in {hour_count.with_noun("hour", "hours")}, "
-  lines.add("even with every machine running that may:\n")
-  for risk in risks { lines.add(@risk_line(risk)) }
-  lines
-}
-
 // It begins with a blank line, and is empty if no hour has an essential load.
 fn Report.trip_section(self, risks: [Risk]) -> Text {
   proved require is_consistent(self)
-  claim result == trip_words(self, risks)
+  claim result == expected_trip_section(self, risks)
 
   ignoring_trips = @plan.ignoring_trips else return ""
   cost = @plan.chosen.usage.total() - ignoring_trips.usage.total()
   "\nTrip cover costs {cost} L.\n" + @risk_lines(risks)
-}
-
-// The report's lists of what's short and what's at risk, each after a blank line. The sheet has no
-// room for them, but they have to be told. It's empty if there's nothing to list.
-pub fn Report.lists(self) -> Text {
-  proved require is_consistent(self)
-  claim result == list_words(self, @shortfalls(), @risks())
-
-  shortfalls = @shortfalls()
-  risks = @risks()
-  var lists = ""
-  if not shortfalls.is_empty() { lists.add("\n" + @shortfall_lines(shortfalls)) }
-  if not risks.is_empty() { lists.add("\n" + @risk_lines(risks)) }
-  lists
 }

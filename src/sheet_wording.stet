@@ -1,9 +1,9 @@
 // What the sheet has to say, for the claims. It calls none of the code in sheet.stet.
 import ./lineup { Machine, machine_count }
 import ./report { Report, Switch }
+import ./report_wording { expected_name, expected_names_in, in_hours, is_word_for }
 import ./station_rules { is_due }
 import ./supply { is_running }
-import ./wording { hours_words, is_word_for, name_of, names_words }
 
 spec fn is_switched(report: Report, machine: Machine, hour: Int) -> Bool {
   is_running(report, machine, hour) != is_running(report, machine, hour - 1)
@@ -47,7 +47,11 @@ spec fn word_on_sheet(report: Report, switch: Switch) -> [u8] {
 
 pub spec fn expected_switch_line(report: Report, switch: Switch) -> [u8] {
   demand = report.forecast.get(switch.hour) else return []
-  "{demand.time}  " + word_on_sheet(report, switch) + " " + name_of(report, switch.machine) + "\n"
+  "{demand.time}  "
+    + word_on_sheet(report, switch)
+    + " "
+    + expected_name(report, switch.machine)
+    + "\n"
 }
 
 pub spec fn expected_switch_lines(report: Report, switches: [Switch]) -> [u8] {
@@ -57,9 +61,9 @@ pub spec fn expected_switch_lines(report: Report, switches: [Switch]) -> [u8] {
 
 pub spec fn expected_sheet(report: Report, switches: [Switch]) -> [u8] {
   "Switching for "
-    + hours_words(report.forecast.size)
+    + in_hours(report.forecast.size)
     + " from {report.forecast[0].time}\nAlready running: "
-    + names_words(
+    + expected_names_in(
       report,
       is_running(report, 0, -1),
       is_running(report, 1, -1),

@@ -2,16 +2,16 @@
 // replanning.stet checks `is_left_stopped` against the harm that it's there to prevent.
 import ./lineup { Machine }
 import ./report { Report }
+import ./report_wording { expected_name }
 import ./station { Maintenance }
 import ./station_rules { is_due }
 import ./supply { is_running }
 import ./units { ClockHour }
-import ./wording { name_of }
 
 pub spec fn expected_past_job_line(report: Report, machine: Machine, job: Maintenance) -> [u8] {
   if report.forecast[0].time.number() < job.until.number() { return [] }
   "Warning: "
-    + name_of(report, machine)
+    + expected_name(report, machine)
     + "'s maintenance from {job.from} until {job.until} is already over.\n"
 }
 
@@ -52,6 +52,6 @@ pub spec fn expected_left_stopped_line(
 ) -> [u8] {
   time = blocked_at else return []
   "Warning: "
-    + name_of(report, machine)
+    + expected_name(report, machine)
     + " is left stopped, and can't start before its maintenance at {time}. Plan past that hour.\n"
 }
