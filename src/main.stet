@@ -48,6 +48,53 @@ fn read_forecast(file: cli.File) -> Forecast {
   forecast.parse(text) catch e { fail bad_input("{file}: {e}") }
 }
 
+table Supply | exit_code: u8 {
+  safe       | 0
+  short      | 1
+  at_risk    | 4
+}
+
+fn output_lost(reason: Str) -> Failure {
+  Failure { exit_code: 3, message: "the output is incomplete: {reason}" }
+}
+
+// Writes what follows the schedule: the sheet's lists, and then the warnings. Losing it is losing
+// output, since nothing else tells the technician of those.
+fn write_stderr(text: Str) {
+  if not text.is_empty() and Stderr.write(text) is :failed(_) {
+    fail output_lost("the warnings couldn't be written")
+  }
+}
+
+fn run(options: Options) -> Supply {
+  // This is a step toward main's claim on the exit codes, whose proof is too long a search without
+  // it.
+  claim if succeeds {
+    is_printed(result) and is_stderr_written(result, options.switches)
+  }
+
+  station = read_station(options.station)
+  forecast = read_forecast(options.forecast)
+  rules = Rules.of(station, forecast) catch e { fail bad_input("{options.station}: {e}") }
+
+  table = FuelTable.of(station, forecast)
+  plan = Plan.of(rules, table, old_schedule(Plant.of(station), rules, forecast))
+  report = Report { station, forecast, rules, table, plan }
+
+  // The plan prices trip cover if its rules have an essential load, but `is_consistent` asks
+  // whether the two files do.
+  prove rules.has_essential_load() == has_essential_load(report)
+
+  output = if options.switches { report.sheet() } else { report.text() }
+  io.write_stdout(output) catch e { fail output_lost("{e}") }
+  lists = if options.switches { report.lists() } else { "" }
+  write_stderr(lists + report.warnings())
+
+  // A shortfall comes before load at risk.
+  if not report.shortfalls().is_empty() { return :short }
+  if report.risks().is_empty() { :safe } else { :at_risk }
+}
+
 // Each part of the report was made from the two files that were read. This is what makes the other
 // modules' claims apply to what's printed.
 spec fn is_from_input(report: Report) -> Bool {
@@ -72,43 +119,6 @@ spec fn is_input_bad() -> Bool {
       and is_impossible(station, forecast))
 }
 
-// A shortfall comes before load at risk.
-table Supply | exit_code: u8 {
-  safe       | 0
-  short      | 1
-  at_risk    | 4
-}
-
-fn output_lost(reason: Str) -> Failure {
-  Failure { exit_code: 3, message: "the output is incomplete: {reason}" }
-}
-
-fn warn(warnings: Str) {
-  if not warnings.is_empty() and Stderr.write(warnings) is :failed(_) {
-    fail output_lost("the warnings couldn't be written")
-  }
-}
-
-fn run(options: Options) -> Supply {
-  claim if succeeds { is_printed(result) }
-
-  station = read_station(options.station)
-  forecast = read_forecast(options.forecast)
-  rules = Rules.of(station, forecast) catch e { fail bad_input("{options.station}: {e}") }
-
-  table = FuelTable.of(station, forecast)
-  plan = Plan.of(rules, table, old_schedule(Plant.of(station), rules, forecast))
-  report = Report { station, forecast, rules, table, plan }
-  prove rules.has_essential_load() == has_essential_load(report)
-  output = if options.switches { report.sheet() } else { report.text() }
-  io.write_stdout(output) catch e { fail output_lost("{e}") }
-  lists = if options.switches { report.lists() } else { "" }
-  warn(lists + report.warnings())
-
-  if not report.shortfalls().is_empty() { return :short }
-  if report.risks().is_empty() { :safe } else { :at_risk }
-}
-
 spec fn wants_sheet() -> Bool {
   last cli.read<Options>(_) returned options and options.switches
 }
@@ -127,6 +137,14 @@ spec fn is_printed(supply: Supply) -> Bool {
       or (last Report.sheet(switched) returned _ and is_supply_of(switched, supply)))
 }
 
+// Standard error was written, unless there were no warnings and no lists. The sheet doesn't say
+// what's short or at risk, so it has lists unless the supply is safe.
+spec fn is_stderr_written(supply: Supply, is_sheet: Bool) -> Bool {
+  has_lists = is_sheet and supply is not :safe
+  Stderr.write returned :done
+    or (not has_lists and last Report.warnings(_) returned warnings and warnings.is_empty())
+}
+
 fn main() -> u8 {
   claim never uses Console except [cli.read, cli.report, io.write_stdout]
   claim io.write_stdout.calls.size <= 1
@@ -143,10 +161,7 @@ fn main() -> u8 {
     }
   }
 
-  // The sheet doesn't say what's short or at risk, so its lists have to be written too.
-  claim not wants_sheet() or result is not (1 | 4) or Stderr.write returned :done
-
-  // The warnings come once, after everything else, and no schedule is given without them.
+  // Standard error gets the sheet's lists and then the warnings, once, after the schedule.
   claim Stderr.write.calls.size <= 1
   claim before Stderr.write(output) {
     io.write_stdout returned _
@@ -158,18 +173,13 @@ fn main() -> u8 {
       }
   }
 
-  claim cli.read<Options> failed _
-    or result is not (0 | 1 | 4)
-    or Stderr.write returned :done
-    or (last Report.warnings(_) returned warnings and warnings.is_empty())
-
   // A command line that's wrong, or asks for help, gets its exit code from `cli.report`.
   claim cli.read<Options> failed _ or match result {
-    0 => is_printed(:safe)
-    1 => is_printed(:short)
+    0 => is_printed(:safe) and is_stderr_written(:safe, wants_sheet())
+    1 => is_printed(:short) and is_stderr_written(:short, wants_sheet())
     2 => is_input_bad()
     3 => io.write_stdout failed _ or Stderr.write returned :failed(_)
-    4 => is_printed(:at_risk)
+    4 => is_printed(:at_risk) and is_stderr_written(:at_risk, wants_sheet())
     else => false
   }
 
