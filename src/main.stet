@@ -67,8 +67,7 @@ fn write_stderr(text: Str) {
 }
 
 fn run(options: Options) -> Supply {
-  // This is a step toward main's claim on the exit codes, whose proof is too long a search without
-  // it.
+  // Without this step, the proof of main's claim on the exit codes is too long a search.
   claim if succeeds {
     is_printed(result) and is_stderr_written(result, options.switches)
   }
@@ -82,7 +81,7 @@ fn run(options: Options) -> Supply {
   report = Report { station, forecast, rules, table, plan }
 
   // The plan prices trip cover if its rules have an essential load, but `is_consistent` asks
-  // whether the two files do.
+  // whether the two files do. Without this link, main's proofs take about twice as long.
   prove rules.has_essential_load() == has_essential_load(report)
 
   output = if options.switches { report.sheet() } else { report.text() }
