@@ -26,53 +26,58 @@ None.
 12. Every maintenance job that's over before the forecast begins is named to me.
 
 ## Other rules
-- On a tie, the old schedule is kept. The search is exact, so a valid old one never burns less.
-- An old schedule that's short, or leaves essential load at risk, where it needn't is invalid, and
-  is never kept, whatever it saves. Within an hour, the fault that's named is a machine's, then a
-  shortfall, and last the load at risk.
-- An hour can have essential load at risk and be short too. Each is worked out by itself, the first
-  from `trip_kw` and the second from the ratings.
-- A count of 1,000 hours or more is printed with commas, in both lists.
-- A running machine with maintenance inside what's left of its minimum time is refused, even if that
-  maintenance begins after the forecast ends. Which rule to break is the technician's choice. The
-  refusal advises moving the maintenance, or raising `running_for_hours`, which cuts that run short
-  and no other.
-- A run may go on past the end of the forecast, and its fuel there isn't counted. Maintenance after
-  the end still rules out a start that's too near it.
-- A machine that's left stopped gets its warning whether or not it'll be needed, and even if it
-  never ran. If the schedule itself can't be written, the exit code is 3 and there are no warnings.
+
+### The schedule and its fuel
 - A stopped machine may start again in the next hour, and there's no minimum load.
+- A run may go on past the end of the forecast. Maintenance after the end still rules out a start
+  that's too near it, and still gets a running machine refused if it's inside its minimum time.
+- That refusal leaves the choice of which rule to break to the technician. It advises moving the
+  maintenance, or raising `running_for_hours`, which cuts that run short and no other.
 - Running machines share the load in proportion to their ratings. Load above their total is shed,
-  and burns no fuel.
-- A shortfall comes out of the reserve first, and the report says how much load is left to shed.
-- Each column is as wide as its own longest cell, so `STOP/maint` widens only a column that has it.
+  and burns no fuel. A shortfall comes out of the reserve first.
+- An hour can have essential load at risk and be short too. Each is worked out by itself, the first
+  from `trip_kw` alone and the second from the ratings. Of equal trips, the worst is the first in
+  the station file.
 - The boiler can make up any amount of heat, and costs nothing to start. Spare heat isn't stored.
 - Each machine's fuel and the boiler's are rounded to 0.01 L in each hour, so the hours add up to
   the total. Each machine's waste heat is rounded to 0.1 kW.
-- `running_for_hours` is taken to be true of the forecast's first hour, whatever its date, so it has
-  to be brought up to date with each new forecast.
 - The old module runs the smallest set of machines that covers the load and the reserve, and steps
   down only when they're within 90% of a smaller set's rating. It leaves out a machine that's in
-  maintenance in that hour, and knows nothing of minimum times.
-- Times are whole hours of station time, such as `2027-06-21 18:00`, with no clock changes.
+  maintenance in that hour, and knows nothing of minimum times or trips.
+
+### What's printed
+- If the old schedule has several faults in one hour, the one that's named is a machine's, then a
+  shortfall, and last the load at risk.
+- A machine that's running when the forecast begins shows `STOP/maint` in the first row, even if its
+  job began earlier.
+- Each column is as wide as its own longest cell. A count of 1,000 hours or more has commas.
+- Consecutive hours at risk share a line exactly if they have the same amount and the same worst
+  trip. If no machine can run, the line ends `lost with no machine running`. If nothing is at risk,
+  the list is replaced by `The essential load survives a trip in every hour.`
+- The sheet joins the machines that are already running by `+`, or has `-` for none. An hour's
+  starts are in the station file's order, and so are its stops. If there are none at all, it says
+  `No starts or stops.`
+- Warnings come after everything else, past jobs first, and each kind in the station file's order. A
+  machine that's left stopped gets its warning even if it never ran. A run that's refused, or can't
+  write its schedule, has none.
+
+### The input files
 - Power has at most one decimal place, fuel two and the boiler's rate three. Power and fuel go from
-  0 to 100,000, which keeps the C arithmetic from overflowing, and the boiler's rate up to 100.
+  0 to 100,000, which keeps the C arithmetic from overflowing, and the boiler's rate up to 100. No
+  power figure may be `null`. A rating and a `trip_kw` are above 0, and either may be the greater.
 - An unknown field in the station file is refused, and so are two generators with one name. Names
   count as one if they differ only in case, in spaces at either end, in how an accent was typed or
   in having one control character for another. Other look-alikes, such as a no-break space for a
   space, count as two.
-- In a heading, a character is invisible if it's a control or format character, takes no room of its
-  own (as a separately typed accent doesn't), is drawn as a blank, or is private or unassigned in
-  Unicode. An ordinary space isn't, so `essen tial_kw` is a misspelling that's ignored.
-- If several headings look like a misspelled `essential_kw`, the first is quoted. A tab inside it
-  is printed as it is, and a direction mark by its code, such as `<U+200E>`.
-- The refusal for a missing column lists the headings that weren't used, with codes too. There a
-  control character or a direction mark is shown as in `\u{a}`.
-- `null` is refused for `essential_kw` and `trip_kw`, as it is for any other power figure.
-- Between two sets of equal rating, the old module chooses by the station file's order, so the
-  printed saving depends on that order.
-- A forecast can lose its end unnoticed, if it's cut just before an `essential_kw` figure, or has
-  ditto marks (`"`) in its last two rows.
-- A heading such as `#essential_kw`, or an empty one, is ignored with its figures. The station's
-  figure then holds in every hour.
-- `"running_for_hours": 0` means running. A running machine named `-` reads as none on the sheet.
+- The forecast's last line needs no line break, and a byte-order mark may begin the file. Spaces and
+  tabs at a heading's ends don't count.
+- Repeating one of the four headings that are read is refused. Extra columns may share a heading.
+- A heading that begins with `essential`, in any case and once its invisible characters are left
+  out, but isn't `essential_kw` is refused. If there are several, the first is quoted.
+- A character is invisible if it's a control or format character, takes no room of its own (as a
+  separately typed accent doesn't), is drawn as a blank, or is private or unassigned in Unicode. An
+  ordinary space isn't, so `essen tial_kw` is a misspelling that's ignored.
+- A quoted heading shows a tab as it is, another control character by an escape such as `\x0a`, and
+  any other character outside ASCII by its code, such as `<U+FEFF>`. The refusal for a missing
+  column lists the headings that weren't used, with codes too, but there a control character or a
+  direction mark is shown as in `\u{a}`.
